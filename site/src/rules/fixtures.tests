@@ -1,0 +1,44 @@
+// Short ways to write paperwork, for the tests of the rules.
+import ./money { Amount }
+import ./spans { Day, Span }
+import ./suppliers { Document, Supplier, Waiver }
+
+pub fn days(first: Day, last: Day) -> Span { Span { first, last } }
+
+pub fn document(requirement: Str, span: Span, amount: Amount = 0) -> Document {
+  Document { id: "{requirement}-{span.first}", requirement, span, amount }
+}
+
+pub fn waiver(requirement: Str, span: Span) -> Waiver {
+  Waiver {
+    id: "{requirement}-{span.first}",
+    requirement,
+    span,
+    reason: "Renewing",
+    approver: "Dana",
+  }
+}
+
+pub fn firm(documents: [Document], waivers: [Waiver] = []) -> Supplier {
+  Supplier { id: "acme", name: "Acme", documents, waivers }
+}
+
+// Generated paperwork has so few values that it often touches and overlaps.
+pub type Few = Int where 0 <= it <= 12
+pub type Level = Int where 0 <= it <= 2
+pub type Sort = liability | license
+pub data Paper { sort: Sort, start: Few, length: Few, amount: Level, is_waiver: Bool }
+
+pub fn firm_with(papers: [Paper]) -> Supplier {
+  var supplier = firm([])
+  for paper in papers {
+    span = days(paper.start, paper.start + paper.length)
+    if paper.is_waiver {
+      supplier.waivers.push(waiver(paper.sort.name, span))
+    } else {
+      supplier.documents.push(document(paper.sort.name, span, paper.amount))
+    }
+  }
+
+  supplier
+}
