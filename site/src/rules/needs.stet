@@ -20,13 +20,15 @@ pub type Scope = every_job | work | site
 // What one kind of work, one site or every job needs.
 pub data Checklist { key id: Id, scope: Scope, name: Text, needs: List<Need> = [] }
 
+pub spec fn is_as_strict(need: Need, other: Need) -> Bool {
+  need.requirement == other.requirement and need.minimum >= other.minimum
+}
+
 // Returns one need for each requirement. Where they differ, the stricter applies.
 pub fn strictest(asked: [Need]) -> List<Need> {
   // Nothing is dropped or weakened.
   claim every need in asked {
-    any kept in result {
-      kept.requirement == need.requirement and kept.minimum >= need.minimum
-    }
+    any kept in result { is_as_strict(kept, need) }
   }
 
   // Nothing is made up or repeated.
