@@ -1,0 +1,145 @@
+// Everything that the office keeps, and the changes that staff can make to it.
+import json { Json }
+import ./money { Amount }
+import ./needs { Checklist, Id, Requirement, Scope }
+import ./suppliers { Document, Supplier, Waiver }
+
+pub data Register {
+  requirements: List<Requirement>,
+  checklists: List<Checklist>,
+  suppliers: List<Supplier>,
+  is_sample: Bool = false,
+}
+
+pub Register is Json
+
+pub fn Register.empty() -> Register {
+  every_job = Checklist { id: "every-job", scope: :every_job, name: "Every job" }
+  Register { requirements: [], checklists: [every_job], suppliers: [] }
+}
+
+// Reads what was saved or backed up. Returns none if it's damaged or contradicts itself.
+pub fn Register.parse(text: Str) -> Register? {
+  found = try json.try_decode<Register>(text)
+  if found.is_consistent() { found } else { none }
+}
+
+pub fn Register.requirement(self, id: Str) -> read Requirement {
+  @requirements.first_where(it => it.id == id) else panic("a consistent register has it")
+}
+
+pub fn Register.checklist(self, id: Str) -> read Checklist {
+  @checklists.first_where(it => it.id == id) else panic("a consistent register has it")
+}
+
+pub fn Register.checklists_for(self, scope: Scope) -> List<Checklist> {
+  @checklists.filter(it => it.scope == scope)
+}
+
+// To put a record is to add it, or to replace the one that has its id.
+pub type Change =
+  | put_requirement(Requirement)
+  | put_checklist(Checklist)
+  | put_details(Supplier)
+  | put_document(supplier: Id, document: Document)
+  | put_waiver(supplier: Id, waiver: Waiver)
+  | remove_requirement(Id)
+  | remove_checklist(Id)
+  | remove_supplier(Id)
+  | remove_document(supplier: Id, document: Id)
+  | remove_waiver(supplier: Id, waiver: Id)
+  | replace_all(Register)
+
+// The change names something that isn't there, as when another tab has just deleted it.
+pub data Outdated {}
+
+// Returns the register as it is after the change.
+pub fn Register.after(self, change: Change) -> Register {
+  var next = self
+  next.apply(change)
+  if not next.is_consistent() { fail Outdated {} }
+  next
+}
+
+fn Register.apply(edit self, change: Change) {
+  match change {
+    :put_requirement(requirement) => put(edit @requirements, requirement, it => it.id)
+    :put_checklist(checklist) => put(edit @checklists, checklist, it => it.id)
+    :put_details(supplier) => @put_details(supplier)
+    :put_document(owner, document) => put(edit @on_file(owner).documents, document, it => it.id)
+    :put_waiver(owner, waiver) => put(edit @on_file(owner).waivers, waiver, it => it.id)
+    :remove_requirement(id) => @remove_requirement(id)
+    :remove_checklist(id) => @remove_checklist(id)
+    :remove_supplier(id) => @suppliers.retain(it => it.id != id)
+    :remove_document(owner, id) => @on_file(owner).documents.retain(it => it.id != id)
+    :remove_waiver(owner, id) => @on_file(owner).waivers.retain(it => it.id != id)
+    :replace_all(other) => self = other
+  }
+}
+
+fn put<T: Copy + Owned>(edit items: List<T>, item: T, id_of: fn(T) -> Id) {
+  from item
+
+  if items.find_where(it => id_of(it) == id_of(item)) is some(at) {
+    items[at] = item
+  } else {
+    items.push(item)
+  }
+}
+
+fn Register.on_file(self, id: Str) -> edit Supplier fails Outdated {
+  @suppliers[@suppliers.find_where(it => it.id == id) else fail Outdated {}]
+}
+
+// The paperwork on file is kept, since it may have changed while the form was open.
+fn Register.put_details(edit self, take supplier: Supplier) {
+  if @suppliers.first_where(it => it.id == supplier.id) is some(saved) {
+    (supplier.documents, supplier.waivers) = (saved.documents, saved.waivers)
+  }
+
+  put(edit @suppliers, supplier, it => it.id)
+}
+
+fn Register.remove_requirement(edit self, id: Str) {
+  @requirements.retain(it => it.id != id)
+  for edit checklist in @checklists { checklist.needs.retain(it => it.requirement != id) }
+  for edit supplier in @suppliers {
+    supplier.documents.retain(it => it.requirement != id)
+    supplier.waivers.retain(it => it.requirement != id)
+  }
+}
+
+fn Register.remove_checklist(edit self, id: Str) {
+  @checklists.retain(it => it.id != id)
+  for edit supplier in @suppliers { supplier.checklists.retain(it => it != id) }
+}
+
+// Whether ids are unique, whatever is named exists, and no certificate has an amount.
+pub fn Register.is_consistent(self) -> Bool {
+  are_ids(@requirements.map(it => it.id))
+    and are_ids(@checklists.map(it => it.id))
+    and are_ids(@suppliers.map(it => it.id))
+    and @checklists_for(:every_job).size == 1
+    and @checklists.all(it => @fits_checklist(it))
+    and @suppliers.all(it => @fits_supplier(it))
+}
+
+fn Register.fits_checklist(self, checklist: Checklist) -> Bool {
+  are_ids(checklist.needs.map(it => it.requirement))
+    and checklist.needs.all(it => @fits(it.requirement, it.minimum))
+}
+
+fn Register.fits_supplier(self, supplier: Supplier) -> Bool {
+  are_ids(supplier.checklists)
+    and are_ids(supplier.documents.map(it => it.id))
+    and are_ids(supplier.waivers.map(it => it.id))
+    and supplier.checklists.all(id => @checklists.any(it => it.id == id))
+    and supplier.documents.all(it => @fits(it.requirement, it.amount))
+    and supplier.waivers.all(it => @fits(it.requirement, 0))
+}
+
+fn Register.fits(self, requirement: Str, amount: Amount) -> Bool {
+  @requirements.any(it => it.id == requirement and (it.kind == :insurance or amount == 0))
+}
+
+fn are_ids(ids: [Id]) -> Bool { Set.of(ids).size == ids.size and not ids.has("") }
