@@ -1,0 +1,38 @@
+// The words for dates and gaps. The screens and the messages share them, so the two always agree.
+import time { Date }
+import ./gaps { Gap }
+import ./money
+import ./spans { Day, Span }
+
+// The month is named, since 03/04 means different days to different suppliers.
+pub fn date(day: Day) -> Text { "{short_date(day)}, {Date.from_day_number(day).year}" }
+
+pub fn short_date(day: Day) -> Text { "{month(day)} {Date.from_day_number(day).day}" }
+
+pub fn month(day: Day) -> Text {
+  time.month_names[Date.from_day_number(day).month - 1].first_bytes(3)
+}
+
+pub fn dates(span: Span) -> Text {
+  if span.first == span.last { return date(span.first) }
+  is_one_year = span.first_date().year == span.last_date().year
+  start = if is_one_year { short_date(span.first) } else { date(span.first) }
+  "{start} – {date(span.last)}"
+}
+
+pub fn day_count(count: Int) -> Text { count.with_noun("day", "days") }
+
+// A sentence that says what's wrong.
+pub fn cause(gap: Gap, today: Day) -> Text {
+  match gap.cause {
+    :missing => "Nothing is on file."
+    :too_low(held) => "Covers {money.show(held)}, but {money.show(gap.need.minimum)} is needed."
+    :ends(last) => "{expiry(last, today)}."
+    :starts_late(first) => "Doesn't start until {date(first)}."
+    :lapse(last, next) => "{expiry(last, today)}, and the next doesn't start until {date(next)}."
+  }
+}
+
+fn expiry(last: Day, today: Day) -> Text {
+  "{if last < today { "Expired" } else { "Expires" }} on {date(last)}"
+}
