@@ -36,3 +36,7 @@ pub fn cause(gap: Gap, today: Day) -> Text {
 fn expiry(last: Day, today: Day) -> Text {
   "{if last < today { "Expired" } else { "Expires" }} on {date(last)}"
 }
+
+pub fn need(name: Str, minimum: money.Amount) -> Text {
+  if minimum == 0 { name } else { "{name} {money.show_short(minimum)}" }
+}

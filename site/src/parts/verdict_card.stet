@@ -1,0 +1,30 @@
+// One supplier's card on the job check, which names each of its gaps.
+import avatar { Avatar }
+import ../calendar
+import ../office
+import ../rules/clearance { Assessment, Job }
+import ../rules/gaps { Gap }
+import ../rules/wording
+
+pub view VerdictCard(assessment: Assessment, job: Job) {
+  live supplier = assessment.supplier
+  live found = gaps.find(@supplier, job.needs(office.book.checklists), job.span)
+
+  <article class="card" aria-label={@supplier.name}>
+    <h3><Avatar name={@supplier.name}/><span class="name">{@supplier.name}</span></h3>
+    for gap in @found key (gap.need.requirement, gap.span.first) { <GapNote gap={gap}/> }
+  </article>
+}
+
+view GapNote(gap: Gap) {
+  live name = office.book.requirement(gap.need.requirement).name
+
+  <div class="gap" data-verdict={if gap.waiver is none { "blocked" } else { "waived" }}>
+    <p><strong>{@name}</strong></p>
+    <p class="when">"{wording.dates(gap.span)} · {wording.day_count(gap.span.day_count())}"</p>
+    <p>{wording.cause(gap, calendar.today)}</p>
+    if gap.waiver is some(waiver) {
+      <p>"Waived by {waiver.approver}: {waiver.reason}"</p>
+    }
+  </div>
+}

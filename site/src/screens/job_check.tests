@@ -1,0 +1,72 @@
+import test_tabs { css, open_tab }
+import ../page_helpers { board, gaps_of }
+
+with test_tabs
+
+test "the first screen sorts the roofers, and leaves out the other trades" {
+  tab = open_tab("/")
+  expect board(tab)
+    == ["Northgate Exteriors, Summit Roofing", "Ironwood Contractors", "Copper & Slate"]
+  expect tab.texts(css(".count")) == ["2", "1", "1"]
+  expect tab.texts(css("#left-out")) == ["Not shown: 4 suppliers not listed for this kind of work."]
+}
+
+test "each need says where it came from, and what it overruled" {
+  tab = open_tab("/")
+  expect tab.texts(css(".needs strong"))
+    == ["General liability $5M", "Workers' comp $1M", "Roofing license", "Hazmat training"]
+  expect tab.texts(css(".needs small")) == [
+    "From Harbor Lab, stricter than Every job ($1M) and Roofing ($2M)",
+    "From Roofing, stricter than Every job ($500K)",
+    "From Roofing",
+    "From Harbor Lab",
+  ]
+}
+
+test "each gap is named, with its days and its cause" {
+  tab = open_tab("/")
+  expect gaps_of(tab, "Summit Roofing").is_empty()
+  expect gaps_of(tab, "Ironwood Contractors") == [
+    "Hazmat training",
+    "Mar 22 – Mar 26, 2027 · 5 days",
+    "Expires on Mar 21, 2027.",
+    "Waived by Dana Whitfield: The refresher course is booked",
+  ]
+  expect gaps_of(tab, "Copper & Slate") == [
+    "General liability",
+    "Mar 15 – Mar 26, 2027 · 12 days",
+    "Covers $2,000,000, but $5,000,000 is needed.",
+    "Workers' comp",
+    "Mar 18 – Mar 20, 2027 · 3 days",
+    "Expires on Mar 17, 2027, and the next doesn't start until Mar 21, 2027.",
+  ]
+}
+
+test "the verdicts follow the work, the site and the dates, which outlast a reload" {
+  tab = open_tab("/")
+  tab.type("Site", "Head Office")
+  tab.type("Job starts", "2027-03-20")
+  expect board(tab)[2] == "Copper & Slate"
+  tab.type("Job starts", "2027-03-21")
+  expect tab.texts(css(".count")) == ["4", "0", "0"] and tab.is_visible("Nobody is blocked.")
+  tab.type("Kind of work", "Electrical")
+  tab.reload()
+  expect board(tab) == ["Brightline Electric", "", "Volt Brothers"]
+  expect tab.value("Job starts") == "2027-03-21"
+}
+
+test "one day past a waiver blocks the supplier" {
+  tab = open_tab("/")
+  tab.type("Job ends", "2027-04-10")
+  expect board(tab)[1] == "Ironwood Contractors"
+  tab.type("Job ends", "2027-04-11")
+  expect board(tab)[2] == "Copper & Slate, Ironwood Contractors"
+}
+
+test "no verdict is left on show while the dates are blank or backward" {
+  tab = open_tab("/")
+  tab.type("Job ends", "2027-03-14")
+  expect tab.is_visible("The job ends before it starts.") and board(tab) == ["", "", ""]
+  tab.type("Job ends", "")
+  expect tab.is_visible("Give the job a first and a last day.") and board(tab) == ["", "", ""]
+}
