@@ -8,11 +8,11 @@
 }
 
 body { background: var(--paper); }
-main.flow { max-width: 82rem; }
 h1 { font-size: 2rem; letter-spacing: -0.01em; }
-h2 { font-size: 1.3rem; }
+h2 { font-family: var(--font-heading); font-size: 1.3rem; }
 h3 { font-family: var(--font-sans); font-size: 1rem; }
 h1, h2, h3, p, li { overflow-wrap: anywhere; }
+:where(.card, .row, header) :where(h2, h3, p) { margin-block: 0; }
 
 .brand { font-family: var(--font-heading); font-size: 1.15rem; }
 
@@ -29,12 +29,12 @@ h1, h2, h3, p, li { overflow-wrap: anywhere; }
   --tone: var(--warning);
   --tone-soft: var(--warning-soft);
   --fill: repeating-linear-gradient(135deg, var(--warning-mark) 0 3px, var(--warning-soft) 3px 6px);
-  --edge: 1px solid var(--warning-mark);
+  --edge: 1.5px solid var(--warning-mark);
 }
 
 [data-verdict="blocked"] {
   --tone: var(--destructive);
   --tone-soft: var(--destructive-soft);
   --fill: var(--destructive-soft);
-  --edge: 2px solid var(--destructive);
+  --edge: 1.5px solid var(--destructive);
 }

@@ -1,6 +1,7 @@
 // The bar and the overlays that every screen has.
 import icons { Icon }
 import router
+import widgets/tooltips
 
 pub view Frame(children: view()) {
   live section = router.segments().first() else ""
@@ -15,5 +16,6 @@ pub view Frame(children: view()) {
       </nav>
     </header>
     <main class="flow">children()</main>
+    <tooltips.Tooltips/>
   </div>
 }

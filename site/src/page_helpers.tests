@@ -12,3 +12,15 @@ pub fn board(tab: BrowserTab) -> List<Text> {
 pub fn gaps_of(tab: BrowserTab, supplier: Str) -> List<Text> {
   tab.texts(css("article[aria-label='{supplier}'] .gap p"))
 }
+
+// Each piece of one bar of a timeline: its color, its width in days, and its words.
+pub fn bar(tab: BrowserTab, within: Str, requirement: Str) -> List<Text> {
+  pieces = "[aria-label='{within}'] .bar[aria-label=\"{requirement}\"] span"
+  List.filled_by(tab.count(css(pieces)), index => {
+    piece = css("{pieces}:nth-child({index + 1})")
+    ["data-verdict", "style", "aria-label"]
+      .map(name => tab.attribute(piece, name) else "none")
+      .join(" ")
+      .replace("flex-grow: ", "")
+  })
+}

@@ -5,6 +5,7 @@ import ../office
 import ../rules/clearance { Assessment, Job }
 import ../rules/gaps { Gap }
 import ../rules/wording
+import ./timeline { Timeline }
 
 pub view VerdictCard(assessment: Assessment, job: Job) {
   live supplier = assessment.supplier
@@ -12,6 +13,10 @@ pub view VerdictCard(assessment: Assessment, job: Job) {
 
   <article class="card" aria-label={@supplier.name}>
     <h3><Avatar name={@supplier.name}/><span class="name">{@supplier.name}</span></h3>
+    <Timeline findings={assessment.findings}>
+      <span>{wording.short_date(job.span.first)}</span>
+      <span>{wording.short_date(job.span.last)}</span>
+    </Timeline>
     for gap in @found key (gap.need.requirement, gap.span.first) { <GapNote gap={gap}/> }
   </article>
 }

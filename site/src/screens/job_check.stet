@@ -4,6 +4,7 @@ import locale
 import ../frame { Frame }
 import ../office
 import ../parts/job_dates { DatesProblem, JobDates }
+import ../parts/timeline { Legend }
 import ../parts/verdict_card { VerdictCard }
 import ../proposal
 import ../rules/clearance { Assessment, Job }
@@ -96,13 +97,16 @@ view Board(job: Job) {
       <Group verdict={verdict} job={job} members={@assessed.filter(it => it.verdict == verdict)}/>
     }
   </div>
-  <p class="muted" id="left-out">
-    if @assessed.is_empty() {
-      "No supplier is listed for this kind of work yet."
-    } else if @left_out > 0 {
-      "Not shown: {@left_out.with_noun("supplier", "suppliers")} not listed for this kind of work."
-    }
-  </p>
+  <div class="row">
+    <p class="muted" id="left-out">
+      if @assessed.is_empty() {
+        "No supplier is listed for this kind of work yet."
+      } else if @left_out > 0 {
+        "Not shown: {@left_out.with_noun("supplier", "suppliers")} not listed for this kind of work."
+      }
+    </p>
+    <div class="end"><Legend/></div>
+  </div>
 }
 
 view Group(verdict: Verdict, job: Job, members: [Assessment]) {

@@ -1,5 +1,5 @@
 import test_tabs { css, open_tab }
-import ../page_helpers { board, gaps_of }
+import ../page_helpers { bar, board, gaps_of }
 
 with test_tabs
 
@@ -69,4 +69,20 @@ test "no verdict is left on show while the dates are blank or backward" {
   expect tab.is_visible("The job ends before it starts.") and board(tab) == ["", "", ""]
   tab.type("Job ends", "")
   expect tab.is_visible("Give the job a first and a last day.") and board(tab) == ["", "", ""]
+}
+
+test "the bars show each handover, waiver and gap at its true length" {
+  tab = open_tab("/")
+  expect bar(tab, "Summit Roofing", "General liability") == [
+    "cleared 5; Mar 15 – Mar 19, 2027: covered by LIA-3654",
+    "cleared 7; Mar 20 – Mar 26, 2027: covered by LIA-4019",
+  ]
+  expect bar(tab, "Ironwood Contractors", "Hazmat training") == [
+    "cleared 7; Mar 15 – Mar 21, 2027: covered by HAZ-3656",
+    "waived 5; Mar 22 – Mar 26, 2027: waived by Dana Whitfield",
+  ]
+  expect bar(tab, "Copper & Slate", "General liability")
+    == ["blocked 12; Mar 15 – Mar 26, 2027: only $2,000,000"]
+  expect bar(tab, "Copper & Slate", "Workers' comp")[1]
+    == "blocked 3; Mar 18 – Mar 20, 2027: no document"
 }
