@@ -15,6 +15,12 @@ h1, h2, h3, p, li { overflow-wrap: anywhere; }
 :where(.card, .row, header) :where(h2, h3, p) { margin-block: 0; }
 
 .brand { font-family: var(--font-heading); font-size: 1.15rem; }
+.pair { display: grid; grid-template-columns: repeat(2, minmax(0, 1fr)); gap: 0.75rem; }
+
+@media print {
+  body { background: none; }
+  .screen-only { display: none; }
+}
 
 /* A verdict colors whatever is inside it. Waivers are striped and gaps are hollow, so that the
    three can be told apart without color. */

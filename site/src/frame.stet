@@ -1,12 +1,31 @@
 // The bar and the overlays that every screen has.
 import icons { Icon }
 import router
+import widgets/shortcuts { Command }
+import widgets/toasts
 import widgets/tooltips
+import ./forms/paperwork { PaperworkForms }
+import ./office
+
+type Step = back | forward
 
 pub view Frame(children: view()) {
   live section = router.segments().first() else ""
+  live commands = [
+    Command { id: Step.back, label: "Undo", keys: "mod+z" },
+    Command { id: Step.forward, label: "Redo", keys: "mod+shift+z" },
+  ]
+  var listener = shortcuts.Listener()
 
-  <div class="shell">
+  fn press(key: KeyEvent) {
+    step = @listener.press(key, @commands) else return
+    match step {
+      :back => office.step_back()
+      :forward => office.step_forward()
+    }
+  }
+
+  <div class="shell" on.keydown={press(event)}>
     <header>
       <a class="brand" href="/"><Icon name={icons.stamp}/>"Supplier Register"</a>
       <nav>
@@ -14,8 +33,32 @@ pub view Frame(children: view()) {
           <Icon name={icons.clipboard_check}/>"Job check"
         </a>
       </nav>
+      <div class="row screen-only"><UndoButtons/></div>
     </header>
     <main class="flow">children()</main>
+    <PaperworkForms/>
+    <toasts.ToastList/>
     <tooltips.Tooltips/>
   </div>
+}
+
+view UndoButtons() {
+  <button
+    class="ghost icon"
+    aria-label="Undo the last change"
+    data-tip="Undo the last change"
+    disabled={not office.can_undo}
+    on.click={office.step_back()}
+  >
+    <Icon name={icons.undo_2}/>
+  </button>
+  <button
+    class="ghost icon"
+    aria-label="Redo"
+    data-tip="Redo"
+    disabled={not office.can_redo}
+    on.click={office.step_forward()}
+  >
+    <Icon name={icons.redo_2}/>
+  </button>
 }

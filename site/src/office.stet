@@ -1,13 +1,64 @@
-// The office's register, which is saved in the browser.
+// The office's register, which is saved in the browser. Every change goes through `make`.
 import storage
+import extra/undo
+import widgets/toasts
 import ./calendar
-import ./rules/register { Register }
+import ./rules/register { Change, Register }
 import ./rules/sample
 
 // This area outlasts a browser that crashes just after a save.
-live saved =
-  storage.slot("register", sample.as_of(calendar.today), from_text: Register.parse, area: :unsent)
+live saved = storage.slot(
+  "register",
+  sample.as_of(calendar.today),
+  from_text: Register.parse,
+  area: :unsent,
+  on.outside_change: forget_history(),
+)
+
+var history = undo.History<Register>.new(max_steps: 50)
 
 pub live book = @saved.value
 pub live kinds_of_work = @book.checklists_for(:work)
 pub live sites = @book.checklists_for(:site)
+pub live can_undo = @history.can_undo()
+pub live can_redo = @history.can_redo()
+
+// Makes the change, and shows `news` with a button that undoes it.
+pub fn make(change: Change, news: Str) {
+  before = @saved.change(newest => {
+    next = newest.after(change)
+    replace(edit newest, next)
+  })
+
+  @history.record(before)
+  offer_undo(news)
+}
+
+pub fn step_back() {
+  var value = copy @book
+  if @history.undo(edit value) { go_to(value, "Undone.") }
+}
+
+pub fn step_forward() {
+  var value = copy @book
+  if @history.redo(edit value) { go_to(value, "Redone.") }
+}
+
+fn go_to(value: Register, news: Str) {
+  offer_undo.stop()
+  @saved.set(value)
+  toasts.show(news, duration: 2s)
+}
+
+// Only the latest change has a toast, so its button can't undo some other change.
+action offer_undo(news: Text) {
+  restart if running
+
+  if await toasts.show_with_button(news, "Undo") { step_back() }
+}
+
+// Undoing past another tab's change would erase that tab's work.
+fn forget_history() {
+  @history.clear()
+  offer_undo.stop()
+}

@@ -24,3 +24,14 @@ pub fn bar(tab: BrowserTab, within: Str, requirement: Str) -> List<Text> {
       .replace("flex-grow: ", "")
   })
 }
+
+pub fn enter_dates(tab: BrowserTab, first: Str, last: Str) {
+  tab.type("First day", first)
+  tab.type("Last day", last)
+}
+
+// Presses Save, and returns what the form says is wrong.
+pub fn problem(tab: BrowserTab) -> Text {
+  tab.click("Save")
+  tab.texts(css("form [role=alert]")).join(" ")
+}

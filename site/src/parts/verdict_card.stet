@@ -1,9 +1,11 @@
 // One supplier's card on the job check, which names each of its gaps.
 import avatar { Avatar }
 import ../calendar
+import ../forms/paperwork
 import ../office
 import ../rules/clearance { Assessment, Job }
 import ../rules/gaps { Gap }
+import ../rules/suppliers { Supplier }
 import ../rules/wording
 import ./timeline { Timeline }
 
@@ -17,12 +19,15 @@ pub view VerdictCard(assessment: Assessment, job: Job) {
       <span>{wording.short_date(job.span.first)}</span>
       <span>{wording.short_date(job.span.last)}</span>
     </Timeline>
-    for gap in @found key (gap.need.requirement, gap.span.first) { <GapNote gap={gap}/> }
+    for gap in @found key (gap.need.requirement, gap.span.first) {
+      <GapNote supplier={@supplier} gap={gap}/>
+    }
   </article>
 }
 
-view GapNote(gap: Gap) {
+view GapNote(supplier: Supplier, gap: Gap) {
   live name = office.book.requirement(gap.need.requirement).name
+  live subject = "{@name} for {supplier.name} from {wording.short_date(gap.span.first)}"
 
   <div class="gap" data-verdict={if gap.waiver is none { "blocked" } else { "waived" }}>
     <p><strong>{@name}</strong></p>
@@ -31,5 +36,23 @@ view GapNote(gap: Gap) {
     if gap.waiver is some(waiver) {
       <p>"Waived by {waiver.approver}: {waiver.reason}"</p>
     }
+    <div class="row screen-only">
+      <button
+        class="small"
+        aria-label="Add document: {@subject}"
+        on.click={paperwork.add_document(supplier, gap.need.requirement)}
+      >
+        "Add document"
+      </button>
+      if gap.waiver is none {
+        <button
+          class="small"
+          aria-label="Waive: {@subject}"
+          on.click={paperwork.add_waiver(supplier, gap.need.requirement, gap.span)}
+        >
+          "Waive"
+        </button>
+      }
+    </div>
   </div>
 }

@@ -1,0 +1,109 @@
+// The forms for documents and waivers. They're drawn by the frame, since the card that opens one
+// may move to another column meanwhile.
+import page
+import time { Date }
+import ../office
+import ../rules/drafts { DocumentDraft, WaiverDraft }
+import ../rules/needs { Id }
+import ../rules/spans { Span }
+import ../rules/suppliers { Supplier }
+import ./form_dialog { FormDialog, submit }
+
+type Form = document(DocumentDraft) | waiver(WaiverDraft)
+
+var open: (Supplier, Form)? = none
+
+// The dates and the amount are left blank, since they have to come from the document itself.
+pub fn add_document(supplier: Supplier, requirement: Str = "") {
+  @open = (supplier, :document(DocumentDraft { id: page.uuid(), requirement }))
+}
+
+pub fn add_waiver(supplier: Supplier, requirement: Str = "", span: Span? = none) {
+  (first, last) = (span?.first_date(), span?.last_date())
+  @open = (supplier, :waiver(WaiverDraft { id: page.uuid(), requirement, first, last }))
+}
+
+pub view PaperworkForms() {
+  match @open {
+    some((supplier, :document(start))) => <DocumentForm supplier={supplier} start={start}/>
+    some((supplier, :waiver(start))) => <WaiverForm supplier={supplier} start={start}/>
+    none => {}
+  }
+}
+
+view DocumentForm(supplier: Supplier, start: DocumentDraft) {
+  var draft = start
+  var problem: Text? = none
+  live is_insurance =
+    office.book.requirements.any(it => it.id == @draft.requirement and it.kind == :insurance)
+
+  fn save() {
+    @problem =
+      submit("Saved the document.", () => :put_document(supplier.id, @draft.finish(office.book)))
+    if @problem is none { @open = none }
+  }
+
+  <FormDialog
+    title="Document from {supplier.name}"
+    problem={@problem}
+    on.save={save()}
+    on.close={@open = none}
+  >
+    <RequirementField chosen={edit @draft.requirement}/>
+    <DateFields first={edit @draft.first} last={edit @draft.last}/>
+    if @is_insurance {
+      <label>
+        "Coverage" <input placeholder="Such as 2,000,000 or 2m" value={edit @draft.amount}/>
+      </label>
+    }
+    <label>
+      "Policy or certificate number" <input placeholder="Optional" value={edit @draft.reference}/>
+    </label>
+  </FormDialog>
+}
+
+view WaiverForm(supplier: Supplier, start: WaiverDraft) {
+  var draft = start
+  var problem: Text? = none
+
+  fn save() {
+    @problem =
+      submit("Saved the waiver.", () => :put_waiver(supplier.id, @draft.finish(office.book)))
+    if @problem is none { @open = none }
+  }
+
+  <FormDialog
+    title="Waiver for {supplier.name}"
+    problem={@problem}
+    on.save={save()}
+    on.close={@open = none}
+  >
+    <p class="muted">"It excuses this one requirement, on these dates only, for any job."</p>
+    <RequirementField chosen={edit @draft.requirement}/>
+    <DateFields first={edit @draft.first} last={edit @draft.last}/>
+    <label>"Reason" <input value={edit @draft.reason}/></label>
+    <label>"Approved by" <input value={edit @draft.approver}/></label>
+  </FormDialog>
+}
+
+view RequirementField(edit chosen: Id) {
+  <label>
+    "Requirement"
+    <select value={edit @chosen}>
+      <option value="">"Choose one"</option>
+      for requirement in office.book.requirements {
+        <option value={requirement.id}>{requirement.name}</option>
+      }
+    </select>
+    if office.book.requirements.is_empty() {
+      <small>"There are none yet. Add them under Requirements."</small>
+    }
+  </label>
+}
+
+view DateFields(edit first: Date?, edit last: Date?) {
+  <div class="pair">
+    <label>"First day" <input type="date" value={edit @first}/></label>
+    <label>"Last day" <input type="date" value={edit @last}/></label>
+  </div>
+}
