@@ -1,0 +1,42 @@
+import ./fixtures { days, document, firm, waiver }
+import ./sample
+import ./suppliers { Document }
+
+// Today is day 0, which is January 1, 1970. Every job needs $1M of liability and $500K of workers'
+// comp, and this gives the supplier the second of those.
+fn items_for(take supplier: Supplier) -> List<Text> {
+  supplier.documents.push(document("workers", days(0, 999), 500_000))
+  book = sample.as_of(0)
+  reminder = reminders.for_one(supplier, book.checklists, reminders.days_ahead(0, 30), none)
+  letter = write(reminder, book, none, 0)
+  letter.body.lines().filter_map(line => line.strip_prefix("- ").map(rest => "{rest}"))
+}
+
+fn liability(first: Day, last: Day, amount: money.Amount = 1_000_000) -> Document {
+  document("liability", days(first, last), amount)
+}
+
+test "a document that expires on the notice's last day is listed, and a day later isn't" {
+  expect items_for(firm([liability(0, 30)]))
+    == ["General liability (at least $1,000,000): Expires on Jan 31, 1970."]
+  expect items_for(firm([liability(0, 31)])).is_empty()
+}
+
+test "a renewal that's on file ends the chase, unless it's for too little" {
+  expect items_for(firm([liability(0, 9), liability(10, 99)])).is_empty()
+  expect items_for(firm([liability(0, 9), liability(10, 99, 900_000)])) == [
+    "General liability: Covers $900,000, but $1,000,000 is needed. That applies from Jan 11, 1970.",
+  ]
+}
+
+test "a waived document is still asked for, once" {
+  expect items_for(firm([], [waiver("liability", days(4, 9))])) == [
+    "General liability (at least $1,000,000): Nothing is on file. We've waived this for Jan 5 – Jan 10, 1970 only.",
+  ]
+}
+
+test "a document that nothing asks for is listed as it runs out, but not afterward" {
+  extras = [document("food", days(-9, 9)), document("hazmat", days(-9, -1))]
+  expect items_for(firm([liability(0, 99)] + extras))
+    == ["Food safety permit: Expires on Jan 10, 1970."]
+}

@@ -1,0 +1,81 @@
+// Works out what each supplier should be asked for.
+import ./clearance { Job }
+import ./gaps { Gap, is_real }
+import ./needs { Checklist, Need, is_as_strict }
+import ./spans { Day, Span }
+import ./suppliers { Supplier, is_documented }
+
+// `for_job` are the gaps in the proposed job, and `routine` are those in the days ahead.
+pub data Reminder { supplier: Supplier, for_job: List<Gap>, routine: List<Gap> }
+
+pub fn Reminder.is_empty(self) -> Bool { @for_job.is_empty() and @routine.is_empty() }
+
+// The days to look at. There's one more than the notice, since a document that expires on the
+// notice's last day leaves no gap until the day after.
+pub fn days_ahead(today: Day, notice_days: u8) -> Span {
+  Span { first: today, last: today + notice_days + 1 }
+}
+
+// Returns one reminder for each supplier that owes anything.
+pub fn for_all(
+  suppliers: [Supplier],
+  checklists: [Checklist],
+  ahead: Span,
+  job: Job?,
+) -> List<Reminder> {
+  suppliers.map(it => for_one(it, checklists, ahead, job)).filter(it => not it.is_empty())
+}
+
+pub fn for_one(supplier: Supplier, checklists: [Checklist], ahead: Span, job: Job?) -> Reminder {
+  // Nothing is left out that every job, or the supplier's own work or sites, will need.
+  claim every checklist in checklists {
+    if checklist.scope == :every_job or supplier.checklists.has(checklist.id) {
+      every need in checklist.needs { has_all_gaps(result.routine, supplier, need, ahead) }
+    }
+  }
+
+  // Nor is anything that the proposed job needs.
+  claim if job is some(proposed) and supplier.checklists.has(proposed.work) {
+    every need in proposed.needs(checklists) {
+      has_all_gaps(result.for_job, supplier, need, proposed.span)
+    }
+  }
+
+  // A supplier is never chased for what it has already sent.
+  claim every gap in result.routine { is_real(gap, supplier) }
+  claim every gap in result.for_job { is_real(gap, supplier) }
+
+  // A document that's in force is watched even if nothing asks for it just now.
+  held = supplier.documents
+    .filter(it => it.span.has(ahead.first))
+    .map(it => Need { requirement: it.requirement })
+  routine = strictest_gaps(supplier, asked_of(supplier, checklists) + held, ahead)
+
+  var for_job = List<Gap>()
+  if job is some(proposed) and supplier.checklists.has(proposed.work) {
+    for_job = gaps.find(supplier, proposed.needs(checklists), proposed.span)
+  }
+
+  Reminder { supplier, for_job, routine }
+}
+
+// What a supplier needs for all of its kinds of work and all of its sites, before it's combined.
+pub fn asked_of(supplier: Supplier, checklists: [Checklist]) -> List<Need> {
+  checklists
+    .filter(it => it.scope == :every_job or supplier.checklists.has(it.id))
+    .flat_map(it => it.needs)
+}
+
+fn strictest_gaps(supplier: Supplier, asked: [Need], span: Span) -> List<Gap> {
+  claim every need in asked { has_all_gaps(result, supplier, need, span) }
+  claim every gap in result { is_real(gap, supplier) }
+
+  gaps.find(supplier, needs.strictest(asked), span)
+}
+
+spec fn has_all_gaps(found: [Gap], supplier: Supplier, need: Need, span: Span) -> Bool {
+  every day in span.first..=span.last {
+    is_documented(supplier, need, day)
+      or any gap in found { is_as_strict(gap.need, need) and gap.span.has(day) }
+  }
+}
