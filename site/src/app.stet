@@ -2,6 +2,7 @@
 import calls { CallError }
 import ./frame { Frame }
 import ./screens/job_check
+import ./screens/messages
 
 view NotFound(error: CallError) at else in Frame {
   <title>"Not found"</title>

@@ -32,6 +32,9 @@ pub view Frame(children: view()) {
         <a href="/" aria-current={if @section == "" { "page" }}>
           <Icon name={icons.clipboard_check}/>"Job check"
         </a>
+        <a href="/messages" aria-current={if @section == "messages" { "page" }}>
+          <Icon name={icons.mail}/>"Messages"
+        </a>
       </nav>
       <div class="row screen-only"><UndoButtons/></div>
     </header>
