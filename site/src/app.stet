@@ -3,6 +3,7 @@ import calls { CallError }
 import ./frame { Frame }
 import ./screens/job_check
 import ./screens/messages
+import ./screens/requirements
 
 view NotFound(error: CallError) at else in Frame {
   <title>"Not found"</title>

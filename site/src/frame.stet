@@ -1,6 +1,7 @@
 // The bar and the overlays that every screen has.
 import icons { Icon }
 import router
+import widgets/dialog
 import widgets/shortcuts { Command }
 import widgets/toasts
 import widgets/tooltips
@@ -32,6 +33,9 @@ pub view Frame(children: view()) {
         <a href="/" aria-current={if @section == "" { "page" }}>
           <Icon name={icons.clipboard_check}/>"Job check"
         </a>
+        <a href="/requirements" aria-current={if @section == "requirements" { "page" }}>
+          <Icon name={icons.list_checks}/>"Requirements"
+        </a>
         <a href="/messages" aria-current={if @section == "messages" { "page" }}>
           <Icon name={icons.mail}/>"Messages"
         </a>
@@ -40,6 +44,7 @@ pub view Frame(children: view()) {
     </header>
     <main class="flow">children()</main>
     <PaperworkForms/>
+    <dialog.ConfirmDialog/>
     <toasts.ToastList/>
     <tooltips.Tooltips/>
   </div>

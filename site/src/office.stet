@@ -1,6 +1,7 @@
 // The office's register, which is saved in the browser. Every change goes through `make`.
 import storage
 import extra/undo
+import widgets/dialog
 import widgets/toasts
 import ./calendar
 import ./rules/register { Change, Register }
@@ -32,6 +33,11 @@ pub fn make(change: Change, news: Str) {
 
   @history.record(before)
   offer_undo(news)
+}
+
+// Asks before a change that takes a lot away.
+pub fn confirm_removal(question: Str, detail: Str, accept: Str = "Delete") -> Bool {
+  await dialog.confirm(question, detail, accept, is_destructive: true)
 }
 
 pub fn step_back() {

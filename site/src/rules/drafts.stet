@@ -2,7 +2,7 @@
 import time { Date }
 import unicode
 import ./money { Amount }
-import ./needs { Id, Requirement }
+import ./needs { Checklist, Id, Need, Requirement, Scope }
 import ./register { Register }
 import ./spans { Span }
 import ./suppliers { Document, Waiver }
@@ -66,6 +66,47 @@ pub fn WaiverDraft.finish(self, book: Register) -> Waiver {
     reason: filled(@reason, "Give a reason for the waiver."),
     approver: filled(@approver, "Say who approved the waiver."),
   }
+}
+
+pub fn finish_requirement(typed: Requirement, book: Register) -> Requirement {
+  others = book.requirements.filter(it => it.id != typed.id).map(it => it.name)
+  Requirement { ..typed, name: unused_name(typed.name, others) }
+}
+
+// The form has a line for every requirement, whether or not it's ticked.
+pub data ChecklistDraft { id: Id, scope: Scope, name: Text, lines: List<Line> }
+pub data Line { requirement: Requirement, is_needed: Bool, minimum: Text }
+
+pub fn ChecklistDraft.of(checklist: Checklist, book: Register) -> ChecklistDraft {
+  lines = book.requirements.map(requirement => {
+    need = checklist.needs.first_where(it => it.requirement == requirement.id)
+    Line { requirement, is_needed: need is not none, minimum: amount_text(need?.minimum else 0) }
+  })
+
+  ChecklistDraft { id: checklist.id, scope: checklist.scope, name: checklist.name, lines }
+}
+
+pub fn ChecklistDraft.finish(self, book: Register) -> Checklist {
+  others = book.checklists_for(@scope).filter(it => it.id != @id).map(it => it.name)
+  name = unused_name(@name, others)
+  ticked = @lines.filter(it => it.is_needed)
+  Checklist { id: @id, scope: @scope, name, needs: ticked.map(it => it.need()) }
+}
+
+fn Line.need(self) -> Need {
+  if @minimum.is_blank() { return Need { requirement: @requirement.id } }
+  minimum = amount_of(@minimum, "the minimum for {@requirement.name}")
+  Need { requirement: @requirement.id, minimum }
+}
+
+fn unused_name(typed: Str, taken: [Text]) -> Text {
+  // A page draws two spaces as one, so they mustn't tell two names apart.
+  name = filled(typed, "Give it a name.").words().list().join(" ")
+  if taken.first_where(it => unicode.name_key(it) == unicode.name_key(name)) is some(twin) {
+    fail mistake("“{twin}” is already on the register.")
+  }
+
+  name
 }
 
 fn chosen(book: Register, id: Str) -> Requirement {

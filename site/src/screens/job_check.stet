@@ -37,6 +37,7 @@ view JobCheck() at "/" in Frame {
   } else {
     <div class="empty">
       <p>"A job needs a kind of work and a site. Add those first, and then your suppliers."</p>
+      <a class="button primary" href="/requirements">"Set up requirements"</a>
     </div>
   }
 }

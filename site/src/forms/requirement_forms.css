@@ -1,0 +1,2 @@
+fieldset { gap: 0.25rem; }
+.line { align-items: center; min-height: 2rem; }
