@@ -4,6 +4,7 @@ import ./frame { Frame }
 import ./screens/job_check
 import ./screens/messages
 import ./screens/requirements
+import ./screens/supplier_file
 
 view NotFound(error: CallError) at else in Frame {
   <title>"Not found"</title>

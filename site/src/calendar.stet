@@ -4,6 +4,9 @@ import ./rules/spans { Day }
 
 pub var today = read_today()
 
+// Defaults count from this, so that their dates don't slide at midnight.
+pub var opened_on = read_today()
+
 task follow_the_clock {
   loop {
     await sleep(1m)

@@ -10,7 +10,7 @@ import ./rules/sample
 // This area outlasts a browser that crashes just after a save.
 live saved = storage.slot(
   "register",
-  sample.as_of(calendar.today),
+  sample.as_of(calendar.opened_on),
   from_text: Register.parse,
   area: :unsent,
   on.outside_change: forget_history(),
@@ -35,9 +35,13 @@ pub fn make(change: Change, news: Str) {
   offer_undo(news)
 }
 
-// Asks before a change that takes a lot away.
-pub fn confirm_removal(question: Str, detail: Str, accept: Str = "Delete") -> Bool {
-  await dialog.confirm(question, detail, accept, is_destructive: true)
+// Asks first, since Undo doesn't outlast a reload.
+pub action remove(change: Change, name: Text, detail: Text = "") {
+  skip if running
+
+  if await dialog.confirm("Delete {name}?", detail, accept: "Delete", is_destructive: true) {
+    make(change, "Deleted {name}.") catch _ { toasts.show("That was deleted in another tab.") }
+  }
 }
 
 pub fn step_back() {

@@ -35,3 +35,8 @@ pub fn problem(tab: BrowserTab) -> Text {
   tab.click("Save")
   tab.texts(css("form [role=alert]")).join(" ")
 }
+
+// The texts in one column of a table, which counts from 1.
+pub fn cells(tab: BrowserTab, within: Str, column: Int) -> List<Text> {
+  tab.texts(css("{within} tbody tr > :nth-child({column})"))
+}

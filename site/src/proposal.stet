@@ -11,7 +11,7 @@ import ./rules/spans { Day, Span }
 data Entries { work: Id = "", site: Id = "", first: Date?, last: Date? }
 Entries is Json
 
-live entries = storage.slot("job", starting_entries(calendar.today), area: :tab)
+live entries = storage.slot("job", starting_entries(calendar.opened_on), area: :tab)
 
 pub live work = chosen_from(office.kinds_of_work, @entries.value.work)
 pub live site = chosen_from(office.sites, @entries.value.site)

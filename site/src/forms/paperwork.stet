@@ -6,7 +6,7 @@ import ../office
 import ../rules/drafts { DocumentDraft, WaiverDraft }
 import ../rules/needs { Id }
 import ../rules/spans { Span }
-import ../rules/suppliers { Supplier }
+import ../rules/suppliers { Document, Supplier, Waiver }
 import ./form_dialog { FormDialog, submit }
 
 type Form = document(DocumentDraft) | waiver(WaiverDraft)
@@ -21,6 +21,14 @@ pub fn add_document(supplier: Supplier, requirement: Str = "") {
 pub fn add_waiver(supplier: Supplier, requirement: Str = "", span: Span? = none) {
   (first, last) = (span?.first_date(), span?.last_date())
   @open = (supplier, :waiver(WaiverDraft { id: page.uuid(), requirement, first, last }))
+}
+
+pub fn edit_document(supplier: Supplier, document: Document) {
+  @open = (supplier, :document(DocumentDraft.of(document)))
+}
+
+pub fn edit_waiver(supplier: Supplier, waiver: Waiver) {
+  @open = (supplier, :waiver(WaiverDraft.of(waiver)))
 }
 
 pub view PaperworkForms() {

@@ -1,5 +1,7 @@
 article { display: grid; grid-template-columns: minmax(0, 1fr); gap: 0.85rem; padding: 1rem; break-inside: avoid; }
 h3 { display: flex; align-items: center; gap: 0.6rem; }
+.name { color: inherit; text-decoration: none; }
+.name:hover { text-decoration: underline; }
 
 .gap {
   display: grid;

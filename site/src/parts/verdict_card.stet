@@ -14,7 +14,10 @@ pub view VerdictCard(assessment: Assessment, job: Job) {
   live found = gaps.find(@supplier, job.needs(office.book.checklists), job.span)
 
   <article class="card" aria-label={@supplier.name}>
-    <h3><Avatar name={@supplier.name}/><span class="name">{@supplier.name}</span></h3>
+    <h3>
+      <Avatar name={@supplier.name}/>
+      <a class="name" href="/suppliers/{@supplier.id}">{@supplier.name}</a>
+    </h3>
     <Timeline findings={assessment.findings}>
       <span>{wording.short_date(job.span.first)}</span>
       <span>{wording.short_date(job.span.last)}</span>

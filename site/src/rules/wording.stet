@@ -40,3 +40,10 @@ fn expiry(last: Day, today: Day) -> Text {
 pub fn need(name: Str, minimum: money.Amount) -> Text {
   if minimum == 0 { name } else { "{name} {money.show_short(minimum)}" }
 }
+
+// Where today falls in the life of a document or a waiver.
+pub fn term(span: Span, today: Day) -> Text {
+  if today < span.first { return "Starts in {day_count(Int(span.first) - today)}" }
+  if today > span.last { return "Ended {day_count(Int(today) - span.last)} ago" }
+  if today == span.last { "Ends today" } else { "Ends in {day_count(Int(span.last) - today)}" }
+}

@@ -48,3 +48,8 @@ test "the waived part of a gap is told apart from the rest" {
 }
 
 expect dates(days(364, 365)) == "Dec 31, 1970 – Jan 1, 1971"
+
+test "a term is counted from today" {
+  expect [9, 10, 20, 21].map(today => term(days(10, 20), today))
+    == ["Starts in 1 day", "Ends in 10 days", "Ends today", "Ended 1 day ago"]
+}

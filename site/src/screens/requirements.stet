@@ -107,25 +107,17 @@ view ChecklistRow(checklist: Checklist, on.edit) {
   </li>
 }
 
-action delete_requirement(requirement: Requirement) {
-  skip if running
-
+fn delete_requirement(requirement: Requirement) {
   firms = office.book.suppliers
   documents = firms.sum(firm => firm.documents.count(it => it.requirement == requirement.id))
   waivers = firms.sum(firm => firm.waivers.count(it => it.requirement == requirement.id))
   lost =
     "{documents.with_noun("document", "documents")} and {waivers.with_noun("waiver", "waivers")}"
   detail = "No job will need it any more. {lost} will go with it."
-  if await office.confirm_removal("Delete {requirement.name}?", detail) {
-    office.make(:remove_requirement(requirement.id), "Deleted {requirement.name}.")
-  }
+  office.remove(:remove_requirement(requirement.id), requirement.name, detail)
 }
 
-action delete_checklist(checklist: Checklist) {
-  skip if running
-
+fn delete_checklist(checklist: Checklist) {
   detail = "It will be taken off each supplier. Their documents will stay."
-  if await office.confirm_removal("Delete {checklist.name}?", detail) {
-    office.make(:remove_checklist(checklist.id), "Deleted {checklist.name}.")
-  }
+  office.remove(:remove_checklist(checklist.id), checklist.name, detail)
 }
