@@ -5,6 +5,7 @@ import ./screens/job_check
 import ./screens/messages
 import ./screens/requirements
 import ./screens/supplier_file
+import ./screens/supplier_list
 
 view NotFound(error: CallError) at else in Frame {
   <title>"Not found"</title>

@@ -1,11 +1,12 @@
 // What's typed into the forms, and the checks that turn it into records.
+import email { Email }
 import time { Date }
 import unicode
 import ./money { Amount }
 import ./needs { Checklist, Id, Need, Requirement, Scope }
 import ./register { Register }
 import ./spans { Span }
-import ./suppliers { Document, Waiver }
+import ./suppliers { Document, Supplier, Waiver }
 
 pub data Mistake { message: Text }
 
@@ -66,6 +67,13 @@ pub fn WaiverDraft.finish(self, book: Register) -> Waiver {
     reason: filled(@reason, "Give a reason for the waiver."),
     approver: filled(@approver, "Say who approved the waiver."),
   }
+}
+
+pub fn finish_supplier(typed: Supplier, book: Register) -> Supplier {
+  name = unused_name(typed.name, book.suppliers.filter(it => it.id != typed.id).map(it => it.name))
+  address = unicode.trim(typed.email)
+  if address != "" and Email.read(address) is none { fail mistake("That isn't an email address.") }
+  Supplier { ..typed, name, contact: unicode.trim(typed.contact), email: address }
 }
 
 pub fn finish_requirement(typed: Requirement, book: Register) -> Requirement {

@@ -14,8 +14,8 @@ pub fn write(reminder: Reminder, book: Register, job: Job?, today: Day) -> Lette
   supplier = reminder.supplier
   all = reminder.for_job + reminder.routine
   for_job = distinct(reminder.for_job.map(gap => item(gap, all, book, today)))
-  routine = distinct(reminder.routine.map(gap => item(gap, all, book, today)))
-    .filter(it => not for_job.has(it))
+  remaining = reminder.routine.filter(gap => not reminder.for_job.any(it => speaks_for(it, gap)))
+  routine = distinct(remaining.map(gap => item(gap, all, book, today)))
 
   var paragraphs: List<Text> = [
     "Hello {if supplier.contact == "" { supplier.name } else { supplier.contact }},",
@@ -50,8 +50,15 @@ fn job_opening(supplier: Supplier, job: Job, book: Register) -> Text {
   "We're considering {supplier.name} for {job_title(job, book)}. For that job we need:"
 }
 
-// One cause makes several gaps if a waiver cuts it up, or if it affects both the job and the days
-// ahead. Each of those gets the same words here, so the letter has them once.
+// Asking for a $5M policy and "also" a $2M one would read as a request for two.
+fn speaks_for(gap: Gap, other: Gap) -> Bool {
+  gap.cause == other.cause
+    and gap.need.requirement == other.need.requirement
+    and gap.need.minimum >= other.need.minimum
+}
+
+// One cause makes several gaps if a waiver cuts it up. Each of those gets the same words here, so
+// the letter has them once.
 fn item(gap: Gap, all: [Gap], book: Register, today: Day) -> Text {
   alike = all.filter(it => it.need == gap.need and it.cause == gap.cause)
   var text = "- {book.requirement(gap.need.requirement).name}"

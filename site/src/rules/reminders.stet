@@ -10,6 +10,21 @@ pub data Reminder { supplier: Supplier, for_job: List<Gap>, routine: List<Gap> }
 
 pub fn Reminder.is_empty(self) -> Bool { @for_job.is_empty() and @routine.is_empty() }
 
+// A supplier's paperwork in a word, worst first.
+pub table Health | label: Str {
+  incomplete     | "Incomplete"
+  waived         | "On a waiver"
+  expiring       | "Expiring soon"
+  in_order       | "In order"
+}
+
+pub fn Reminder.health(self, today: Day) -> Health {
+  present = @routine.filter(gap => gap.span.has(today))
+  if present.any(gap => gap.waiver is none) { return :incomplete }
+  if not present.is_empty() { return :waived }
+  if @routine.is_empty() { :in_order } else { :expiring }
+}
+
 // The days to look at. There's one more than the notice, since a document that expires on the
 // notice's last day leaves no gap until the day after.
 pub fn days_ahead(today: Day, notice_days: u8) -> Span {

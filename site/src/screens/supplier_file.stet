@@ -2,6 +2,7 @@
 import icons { Icon }
 import ../calendar
 import ../forms/paperwork
+import ../forms/supplier_form { SupplierForm }
 import ../frame { Frame }
 import ../office
 import ../parts/paper_tables { DocumentTable, WaiverTable }
@@ -39,15 +40,31 @@ view SupplierFile(id: Text) at "/suppliers/{id}" in Frame {
   } else {
     <title>"Not found"</title>
     <h1>"This supplier isn't on the register."</h1>
+    <p><a href="/suppliers">"See all suppliers"</a></p>
   }
 }
 
 view Heading(supplier: Supplier) {
+  var is_editing = false
   live reach = [supplier.contact, supplier.email].filter(it => it != "")
 
   <header>
     <hgroup><h1>{supplier.name}</h1><p>{@reach.join(" · ")}</p></hgroup>
+    <button on.click={@is_editing = true}><Icon name={icons.pencil}/>"Edit details"</button>
+    <button
+      class="ghost"
+      on.click={office.remove(
+        :remove_supplier(supplier.id),
+        supplier.name,
+        "Its paperwork will go too.",
+      )}
+    >
+      <Icon name={icons.trash_2}/>"Delete supplier"
+    </button>
   </header>
+  if @is_editing {
+    <SupplierForm key={supplier.id} start={supplier} on.close={@is_editing = false}/>
+  }
 }
 
 view YearAhead(supplier: Supplier) {
@@ -61,8 +78,9 @@ view YearAhead(supplier: Supplier) {
   <div class="card stack year" role="group" aria-label="The year ahead">
     <header class="row">
       <h2>"The year ahead"</h2>
-      for id in supplier.checklists {
-        <span class="badge">{office.book.checklist(id).name}</span>
+      for checklist in office.kinds_of_work + office.sites
+          if supplier.checklists.has(checklist.id) {
+        <span class="badge">{checklist.name}</span>
       }
       <div class="end"><Legend/></div>
     </header>

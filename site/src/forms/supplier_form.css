@@ -1,0 +1,1 @@
+.field { display: grid; gap: 0.25rem; }

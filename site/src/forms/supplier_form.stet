@@ -1,0 +1,77 @@
+// The form for a supplier's details.
+import router
+import text_search
+import widgets/combobox { MultiSelect, Option }
+import ../office
+import ../rules/drafts
+import ../rules/needs { Checklist, Id }
+import ../rules/suppliers { Supplier }
+import ./form_dialog { FormDialog, submit }
+
+pub view SupplierForm(start: Supplier, on.close) {
+  var draft = start
+  var problem: Text? = none
+  live is_new = start.name == ""
+
+  fn save() {
+    @problem = submit(
+      "Saved {@draft.name.trim()}.",
+      () => :put_details(drafts.finish_supplier(@draft, office.book)),
+    )
+    if @problem is not none { return }
+    on.close()
+    if @is_new { router.push("/suppliers/{start.id}") }
+  }
+
+  <FormDialog
+    title={if @is_new { "New supplier" } else { start.name }}
+    problem={@problem}
+    on.save={save()}
+    on.close={on.close()}
+  >
+    <label>"Name" <input value={edit @draft.name}/></label>
+    <div class="pair">
+      <label>"Contact person" <input placeholder="Optional" value={edit @draft.contact}/></label>
+      <label>
+        "Email" <input inputmode="email" placeholder="Optional" value={edit @draft.email}/>
+      </label>
+    </div>
+    <Picker
+      id="kinds-of-work"
+      label="Work that it does"
+      hint="It's only considered for these kinds of work."
+      among={office.kinds_of_work}
+      ids={edit @draft.checklists}
+    />
+    <Picker
+      id="usual-sites"
+      label="Usual sites"
+      hint="Its messages ask for what these need. It can still be checked for any site."
+      among={office.sites}
+      ids={edit @draft.checklists}
+    />
+  </FormDialog>
+}
+
+// Chooses which of `among` are in `ids`, and leaves the other ids alone.
+view Picker(id: HtmlName, label: Str, hint: Str, among: [Checklist], edit ids: List<Id>) {
+  var search = ""
+  live options = among.map(it => Option { value: it.id, label: it.name })
+
+  fn choose(chosen: [Option]) {
+    @ids.retain(kept => not among.any(it => it.id == kept))
+    @ids += chosen.map(it => it.value)
+  }
+
+  <div class="field">
+    <label for={id}>{label}</label>
+    <MultiSelect
+      id={id}
+      chosen={@options.filter(it => @ids.has(it.value))}
+      options={@options.filter(it => text_search.contains(it.label, @search))}
+      on.search={@search = value}
+      on.change={choose(value)}
+    />
+    <small class="muted">{hint}</small>
+  </div>
+}

@@ -1,0 +1,63 @@
+import test_tabs { css, open_tab, role }
+import ../page_helpers { board, cells, problem }
+
+with test_tabs
+
+test "each supplier's paperwork is summed up" {
+  tab = open_tab("/suppliers")
+  (names, healths, owed) = (cells(tab, "main", 1), cells(tab, "main", 4), cells(tab, "main", 5))
+  expect List.filled_by(names.size, at => "{names[at]}|{healths[at]}|{owed[at]}") == [
+    "Brightline Electric|In order|",
+    "Copper & Slate|Expiring soon|Workers' comp",
+    "Ironwood Contractors|Expiring soon|Hazmat training",
+    "Juniper Kitchen|In order|",
+    "Northgate Exteriors|In order|",
+    "Saffron Table|On a waiver|Food safety permit, Background check",
+    "Summit Roofing|In order|",
+    "Volt Brothers|Incomplete|Electrical license",
+  ]
+  expect tab.texts(css(".stats dd")) == ["1", "1", "2", "4"]
+}
+
+test "a new supplier is blocked, and has a message even with no address" {
+  tab = open_tab("/suppliers")
+  tab.click("Add supplier")
+  tab.type("Name", "summit roofing")
+  expect problem(tab) == "“Summit Roofing” is already on the register."
+  tab.type("Name", "Apex")
+  tab.type("Email", "apex at example")
+  expect problem(tab) == "That isn't an email address."
+  tab.type("Email", "")
+  tab.type("Work that it does", "roo")
+  tab.click(role(:option, "Roofing"))
+  tab.click("Save")
+  expect tab.texts(css("h1")) == ["Apex"] and tab.is_visible("No documents are on file.")
+  tab.click("Job check")
+  expect board(tab)[2] == "Apex, Copper & Slate"
+  tab.click("Messages")
+  expect tab.is_visible("No email address is on file")
+    and tab.has_text(css(".letter"), "Hello Apex,")
+  expect tab.texts(css("[role=tab] .badge"))[0] == "4 items"
+}
+
+test "a usual site adds its needs to a supplier's year" {
+  tab = open_tab("/suppliers/juniper")
+  tab.click("Edit details")
+  tab.type("Usual sites", "lab")
+  tab.click(role(:option, "Harbor Lab"))
+  tab.click("Save")
+  expect tab.texts(css(".year .badge")) == ["Catering", "Harbor Lab", "Head Office"]
+  expect tab.texts(css(".year .label"))
+    == ["General liability $5M", "Workers' comp $500K", "Food safety permit", "Hazmat training"]
+}
+
+test "a form for a supplier that another tab has deleted says so" {
+  (tab, other) = (open_tab("/"), open_tab("/suppliers/copper"))
+  tab.click("Waive: Workers' comp for Copper & Slate from Mar 18")
+  tab.type("Reason", "Urgent")
+  tab.type("Approved by", "Lee")
+  other.click("Delete supplier")
+  other.click(role(:button, "Delete"))
+  expect other.is_visible("This supplier isn't on the register.")
+  expect problem(tab).ends_with("was deleted in another tab.")
+}
