@@ -3,6 +3,7 @@ import calls { CallError }
 import ./frame { Frame }
 import ./screens/job_check
 import ./screens/messages
+import ./screens/overview
 import ./screens/requirements
 import ./screens/supplier_file
 import ./screens/supplier_list

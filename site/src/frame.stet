@@ -33,6 +33,9 @@ pub view Frame(children: view()) {
         <a href="/" aria-current={if @section == "" { "page" }}>
           <Icon name={icons.clipboard_check}/>"Job check"
         </a>
+        <a href="/overview" aria-current={if @section == "overview" { "page" }}>
+          <Icon name={icons.layout_grid}/>"Overview"
+        </a>
         <a href="/suppliers" aria-current={if @section == "suppliers" { "page" }}>
           <Icon name={icons.truck}/>"Suppliers"
         </a>
