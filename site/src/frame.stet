@@ -7,6 +7,7 @@ import widgets/toasts
 import widgets/tooltips
 import ./forms/paperwork { PaperworkForms }
 import ./office
+import ./parts/backups { Banner, RegisterMenu }
 
 type Step = back | forward
 
@@ -46,9 +47,12 @@ pub view Frame(children: view()) {
           <Icon name={icons.mail}/>"Messages"
         </a>
       </nav>
-      <div class="row screen-only"><UndoButtons/></div>
+      <div class="row screen-only"><UndoButtons/><RegisterMenu/></div>
     </header>
-    <main class="flow">children()</main>
+    <main class="flow">
+      <Banner/>
+      children()
+    </main>
     <PaperworkForms/>
     <dialog.ConfirmDialog/>
     <toasts.ToastList/>

@@ -7,12 +7,15 @@ import ./calendar
 import ./rules/register { Change, Register }
 import ./rules/sample
 
+const storage_key = "register"
+
 // This area outlasts a browser that crashes just after a save.
 live saved = storage.slot(
-  "register",
+  storage_key,
   sample.as_of(calendar.opened_on),
   from_text: Register.parse,
   area: :unsent,
+  shows_notice: false,
   on.outside_change: forget_history(),
 )
 
@@ -23,6 +26,10 @@ pub live kinds_of_work = @book.checklists_for(:work)
 pub live sites = @book.checklists_for(:site)
 pub live can_undo = @history.can_undo()
 pub live can_redo = @history.can_redo()
+pub live has_save_failed = @saved.has_failed
+pub live is_unreadable = @saved.is_unreadable
+
+pub fn saved_text() -> Text { Storage.get(:unsent, storage_key) else "" }
 
 // Makes the change, and shows `news` with a button that undoes it.
 pub fn make(change: Change, news: Str) {

@@ -49,6 +49,7 @@ pub type Change =
   | remove_document(supplier: Id, document: Id)
   | remove_waiver(supplier: Id, waiver: Id)
   | replace_all(Register)
+  | adopt_sample
 
 // The change names something that isn't there, as when another tab has just deleted it.
 pub data Outdated {}
@@ -74,6 +75,7 @@ fn Register.apply(edit self, change: Change) {
     :remove_document(owner, id) => @on_file(owner).documents.retain(it => it.id != id)
     :remove_waiver(owner, id) => @on_file(owner).waivers.retain(it => it.id != id)
     :replace_all(other) => self = other
+    :adopt_sample => @is_sample = false
   }
 }
 

@@ -1,0 +1,105 @@
+// Backing the register up, restoring it and starting afresh.
+import browser
+import icons { Icon }
+import json
+import time { Date }
+import uploads
+import widgets/dialog
+import widgets/menus { MenuItem }
+import ../calendar
+import ../office
+import ../rules/register { Register }
+import ../rules/sample
+
+pub view RegisterMenu() {
+  var is_restoring = false
+
+  <menus.Menu class="ghost icon" aria-label="Backups and more" data-tip="Backups and more">
+    view label() { <Icon name={icons.ellipsis}/> }
+    <MenuItem on.click={download(json.encode(office.book))}>"Download a backup"</MenuItem>
+    <MenuItem on.click={@is_restoring = true}>"Restore a backup"</MenuItem>
+    <MenuItem on.click={replace_with(sample.as_of(calendar.today), "the sample")}>
+      "Load the sample"
+    </MenuItem>
+    <MenuItem on.click={start_empty()}>"Empty the register"</MenuItem>
+  </menus.Menu>
+  if @is_restoring { <RestoreDialog on.close={@is_restoring = false}/> }
+}
+
+// Says so whenever what's on show isn't the office's own saved register.
+pub view Banner() {
+  if office.has_save_failed {
+    <div class="alert danger" role="alert">
+      "This browser couldn't save your changes. Download a backup before you close the page."
+    </div>
+  } else if office.is_unreadable {
+    <div class="alert danger row" role="alert">
+      "The saved register can't be read, so this is the sample."
+      <button class="small" on.click={download(office.saved_text())}>
+        "Download what was saved"
+      </button>
+    </div>
+  } else if office.book.is_sample {
+    <div class="sample row screen-only">
+      <span>"This is a sample register, to try things on."</span>
+      <button class="link" on.click={start_empty()}>"Start your own"</button>
+      <button class="link" on.click={office.make(:adopt_sample, "It's your register now.")}>
+        "Keep this one"
+      </button>
+    </div>
+  }
+}
+
+view RestoreDialog(on.close) {
+  var is_refused = false
+
+  action restore(files: List<File>) {
+    skip if running
+
+    file = files.first() else return
+    if await Files.read_text(file) is some(text) and Register.parse(text) is some(found) {
+      replace_with(found, "a backup of {found.suppliers.size.with_noun("supplier", "suppliers")}")
+      await on.close()
+    } else {
+      @is_refused = true
+    }
+  }
+
+  <dialog.Dialog aria-label="Restore a backup" on.close={on.close()}>
+    <div class="stack">
+      <h2>"Restore a backup"</h2>
+      <uploads.DropZone class="empty" on.files={restore(value)}>
+        <p>"Drop a backup here."</p>
+        <uploads.FileButton accept=".json" multiple={false} on.files={restore(value)}>
+          "Choose a file"
+        </uploads.FileButton>
+      </uploads.DropZone>
+      if @is_refused {
+        <p class="alert danger" role="alert">
+          "That isn't a backup, or it's damaged. Nothing was changed."
+        </p>
+      }
+      <footer class="row"><button class="end" on.click={on.close()}>"Close"</button></footer>
+    </div>
+  </dialog.Dialog>
+}
+
+fn download(text: Str) {
+  Files.download(File([text], "supplier-register-{Date.from_day_number(calendar.today)}.json"))
+}
+
+fn start_empty() { replace_with(Register.empty(), "an empty one") }
+
+action replace_with(other: Register, what: Text) {
+  skip if running
+
+  detail = "All of its suppliers, documents and requirements will go."
+  if await dialog.confirm(
+    "Replace this register with {what}?",
+    detail,
+    accept: "Replace",
+    is_destructive: true,
+  ) {
+    office.make(:replace_all(other), "Replaced the register.")
+  }
+}

@@ -1,0 +1,93 @@
+import test_tabs { BrowserTab, css, open_tab, role }
+import ../page_helpers { board, enter_dates }
+
+with test_tabs
+
+fn from_menu(tab: BrowserTab, item: Str) {
+  tab.click("Backups and more")
+  tab.click(item)
+}
+
+fn drop_backup(tab: BrowserTab, contents: [u8]) {
+  from_menu(tab, "Restore a backup")
+  tab.add_file("backup.json", "application/json", contents)
+  tab.drop_files(css(".drop-zone"), ["backup.json"])
+}
+
+test "a backup brings back a register that was emptied, and a cut one is refused" {
+  tab = open_tab("/")
+  before = board(tab)
+  from_menu(tab, "Download a backup")
+  backup = tab.downloads()[0]
+  expect backup.name == "supplier-register-2027-03-01.json"
+  from_menu(tab, "Empty the register")
+  tab.click("Replace")
+
+  drop_backup(tab, backup.body[..900])
+  expect tab.is_visible("That isn't a backup, or it's damaged. Nothing was changed.")
+  tab.click("Close")
+  expect board(tab) == ["", "", ""]
+  drop_backup(tab, backup.body)
+  expect tab.is_visible("Replace this register with a backup of 8 suppliers?")
+  tab.click("Replace")
+  expect board(tab) == before
+}
+
+test "an office goes from an empty register to a cleared supplier" {
+  tab = open_tab("/messages")
+  tab.click("Start your own")
+  tab.click("Replace")
+  expect tab.is_visible("There's nobody to chase.") and not tab.is_visible("Start your own")
+  tab.click("Overview")
+  tab.click("Set up requirements")
+  for (button, name) in [
+    ("Add paperwork", "Liability"), ("Add site", "Depot"), ("Add kind of work", "Paving"),
+  ] {
+    tab.click(button)
+    tab.type("Name", name)
+    if name == "Paving" { tab.click(role(:checkbox, "Liability")) }
+    tab.click("Save")
+  }
+
+  tab.click("Suppliers")
+  expect tab.is_visible("There are no suppliers yet.")
+  tab.click("Add supplier")
+  tab.type("Name", "Flint")
+  tab.type("Work that it does", "p")
+  tab.click(role(:option, "Paving"))
+  tab.click("Save")
+  tab.click("Add document")
+  tab.type("Requirement", "Liability")
+  enter_dates(tab, "2027-03-15", "2027-03-26")
+  tab.type("Coverage", "1k")
+  tab.double_click("Save")
+  expect tab.count(css("#documents tbody tr")) == 1
+  tab.visit("/")
+  expect board(tab) == ["Flint", "", ""]
+}
+
+test "the sample can be kept" {
+  tab = open_tab("/")
+  tab.click("Keep this one")
+  tab.reload()
+  expect not tab.is_visible("Keep this one") and tab.texts(css(".count")) == ["2", "1", "1"]
+}
+
+test "saved text that can't be read is reported, and can be rescued" {
+  tab = open_tab("/")
+  tab.store(:unsent, "register", "damaged")
+  tab.reload()
+  tab.click("Download what was saved")
+  expect tab.downloads()[0].text() == "damaged"
+}
+
+test "after a failed save, a backup still has the change" {
+  tab = open_tab("/suppliers/volt")
+  tab.set_storage_full(true)
+  tab.click("Edit details")
+  tab.type("Name", "Volt Sisters")
+  tab.click("Save")
+  expect tab.has_text(css("main"), "This browser couldn't save your changes.")
+  from_menu(tab, "Download a backup")
+  expect tab.downloads()[0].text().contains("Volt Sisters")
+}
