@@ -46,11 +46,13 @@ pub view DocumentTable(supplier: Supplier) {
         "term" => <Term span={row.paper.span}/>
         "actions" => {
           name = "{row.name} to {wording.date(row.paper.span.last)}"
-          <EditButton name={name} on.click={paperwork.edit_document(supplier, row.paper)}/>
-          <DeleteButton
-            name={name}
-            on.click={office.remove(:remove_document(supplier.id, row.paper.id), name)}
-          />
+          <span class="buttons">
+            <EditButton name={name} on.click={paperwork.edit_document(supplier, row.paper)}/>
+            <DeleteButton
+              name={name}
+              on.click={office.remove(:remove_document(supplier.id, row.paper.id), name)}
+            />
+          </span>
         }
         else => "{@table.cell_text(row, field)}"
       }
@@ -89,11 +91,13 @@ pub view WaiverTable(supplier: Supplier) {
         "term" => <Term span={row.paper.span}/>
         "actions" => {
           name = "the waiver of {row.name} to {wording.date(row.paper.span.last)}"
-          <EditButton name={name} on.click={paperwork.edit_waiver(supplier, row.paper)}/>
-          <DeleteButton
-            name={name}
-            on.click={office.remove(:remove_waiver(supplier.id, row.paper.id), name)}
-          />
+          <span class="buttons">
+            <EditButton name={name} on.click={paperwork.edit_waiver(supplier, row.paper)}/>
+            <DeleteButton
+              name={name}
+              on.click={office.remove(:remove_waiver(supplier.id, row.paper.id), name)}
+            />
+          </span>
         }
         else => "{@table.cell_text(row, field)}"
       }

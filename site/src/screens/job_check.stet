@@ -15,7 +15,12 @@ import ../rules/wording
 
 view JobCheck() at "/" in Frame {
   <title>"Job check · Supplier Register"</title>
-  <h1>"Who may do this job?"</h1>
+  <header>
+    <hgroup>
+      <h1>"Who may do this job?"</h1>
+      <p>"Each supplier's insurance, certificates and waivers are checked for every day."</p>
+    </hgroup>
+  </header>
   if proposal.work is some(work) and proposal.site is some(site) {
     <div class="card job-fields">
       <Choice

@@ -1,4 +1,5 @@
 .settings { gap: 0.75rem 2rem; padding-block: 0.75rem; }
+.settings label { align-self: center; margin: 0; }
 .inline { display: flex; align-items: center; gap: 0.75rem; white-space: nowrap; }
 
 .mail {
@@ -8,7 +9,23 @@
   gap: 1.25rem;
 }
 
-.recipients :global([role="tab"]) { width: 100%; height: auto; padding-block: 0.7rem; }
+.recipients { border: 0; box-shadow: none; }
+
+.recipients :global([role="tab"]) {
+  width: 100%;
+  height: auto;
+  margin: 0;
+  padding: 0.7rem 0.9rem;
+  border: 0;
+  border-radius: var(--radius);
+}
+
+.recipients :global([aria-selected="true"]) {
+  background: var(--selected);
+  box-shadow: inset 3px 0 var(--primary);
+  font-weight: 600;
+}
+
 .name { flex: 1; overflow: hidden; text-align: start; text-overflow: ellipsis; }
 .mail :global([role="tabpanel"]) { margin: 0; padding: 0; }
 

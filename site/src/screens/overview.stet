@@ -1,5 +1,6 @@
 // Every kind of work at every site, which shows where the office has nobody to call on.
 import fields
+import locale
 import router
 import extra/data_table { column }
 import ../frame { Frame }
@@ -38,7 +39,7 @@ view Overview() at "/overview" in Frame {
 
 view Matrix(span: Span) {
   live rows = office.kinds_of_work.map(it => Row { id: it.id, name: it.name })
-  live columns = [column("name", "Kind of work")] + office.sites.map(
+  live columns = [column("name", "Kind of work", sortable: false)] + office.sites.map(
     site => column("at-{site.id}", site.name, cell_class: "wrap", has_data: false)
   )
   live table = data_table.table(@rows, row => row.id, @columns)
@@ -57,7 +58,12 @@ view Matrix(span: Span) {
 
 view Square(job: Job) {
   live assessed = clearance.assess_all(office.book.suppliers, office.book.checklists, job)
-  live usable = @assessed.filter(it => it.verdict != :blocked).sorted_by(it => Int(it.verdict))
+  live usable = {
+    var found = @assessed.filter(it => it.verdict != :blocked)
+    locale.sort_by(edit found, it => it.supplier.name)
+    found.sorted_by(it => Int(it.verdict))
+  }
+
   live best = @usable.first()?.verdict else Verdict.blocked
   live tally = Verdict.all.filter_map(verdict => {
     count = @assessed.count(it => it.verdict == verdict)

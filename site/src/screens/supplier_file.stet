@@ -78,10 +78,6 @@ view YearAhead(supplier: Supplier) {
   <div class="card stack year" role="group" aria-label="The year ahead">
     <header class="row">
       <h2>"The year ahead"</h2>
-      for checklist in office.kinds_of_work + office.sites
-          if supplier.checklists.has(checklist.id) {
-        <span class="badge">{checklist.name}</span>
-      }
       <div class="end"><Legend/></div>
     </header>
     <Timeline findings={clearance.examine_all(supplier, @needed, @year)}>
@@ -92,6 +88,14 @@ view YearAhead(supplier: Supplier) {
         }
       </div>
     </Timeline>
+    <div class="row">
+      <span class="muted">"Checked for"</span>
+      <span class="badge">"Every job"</span>
+      for checklist in office.kinds_of_work + office.sites
+          if supplier.checklists.has(checklist.id) {
+        <span class="badge">{checklist.name}</span>
+      }
+    </div>
     if @needed.is_empty() { <p class="muted">"Nothing is required of this supplier."</p> }
   </div>
 }

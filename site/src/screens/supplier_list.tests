@@ -46,7 +46,7 @@ test "a usual site adds its needs to a supplier's year" {
   tab.type("Usual sites", "lab")
   tab.click(role(:option, "Harbor Lab"))
   tab.click("Save")
-  expect tab.texts(css(".year .badge")) == ["Catering", "Harbor Lab", "Head Office"]
+  expect tab.texts(css(".year .badge")) == ["Every job", "Catering", "Harbor Lab", "Head Office"]
   expect tab.texts(css(".year .label"))
     == ["General liability $5M", "Workers' comp $500K", "Food safety permit", "Hazmat training"]
 }

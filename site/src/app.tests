@@ -1,0 +1,44 @@
+import test_tabs { css, open_tab }
+
+with test_tabs
+
+const screens: List<Text> = [
+  "/", "/overview", "/suppliers", "/suppliers/saffron", "/requirements", "/messages",
+]
+
+test "every screen fits a phone and a tablet" {
+  set_time_limit(120s)
+  tab = open_tab("/")
+  for screen in screens {
+    tab.visit(screen)
+    for width in [360, 770] {
+      tab.resize(width, 800)
+      expect not tab.overflows_horizontally(css("html"))
+    }
+  }
+}
+
+test "a row's buttons don't overlap on a phone" {
+  tab = open_tab("/suppliers/saffron")
+  tab.resize(360, 800)
+  buttons = tab.bounding_boxes(css("#waivers tbody button"))
+  expect not buttons[0].overlaps(buttons[1])
+}
+
+test "a job's date can be retyped a key at a time" {
+  tab = open_tab("/")
+  tab.focus("Job ends")
+  for key in "04112027".chars { tab.press("{key}") }
+  expect tab.value("Job ends") == "2027-04-11" and tab.texts(css(".count")) == ["2", "0", "2"]
+}
+
+test "an unknown address has a way back" {
+  tab = open_tab("/nowhere")
+  tab.click("Check a job")
+  expect tab.texts(css("h1")) == ["Who may do this job?"]
+}
+
+test "random use never breaks the page" {
+  set_time_limit(120s)
+  open_tab(screens[each(0..screens.size)]).run_random_steps(40)
+}
