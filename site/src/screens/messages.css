@@ -9,9 +9,10 @@
   gap: 1.25rem;
 }
 
-.recipients { border: 0; box-shadow: none; }
+.recipients { max-height: 60vh; overflow-y: auto; border: 0; box-shadow: none; }
 
 .recipients :global([role="tab"]) {
+  flex: none;
   width: 100%;
   height: auto;
   margin: 0;
@@ -40,5 +41,5 @@ article header { padding-bottom: 1rem; border-bottom: 1px solid var(--border); }
 
 @media (width < 50rem) {
   .mail { grid-template-columns: minmax(0, 1fr); }
-  .recipients { max-height: 14rem; overflow-y: auto; }
+  .recipients { max-height: 14rem; }
 }

@@ -11,6 +11,8 @@ import ../rules/clearance { Job }
 import ../rules/coverage { Verdict }
 import ../rules/spans { Span }
 
+const names_per_square = 4
+
 data Row { id: Text, name: Text }
 pub Row is fields.Fields
 
@@ -80,11 +82,12 @@ view Square(job: Job) {
     <strong>
       if @tally.is_empty() { "No suppliers" } else { {@tally.join(" · ")} }
     </strong>
-    for one in @usable key one.supplier.id {
+    for one in @usable[..min(@usable.size, names_per_square)] key one.supplier.id {
       <span>
         {one.supplier.name} if one.verdict == :waived { " (waived)" }
       </span>
     }
+    if @usable.size > names_per_square { <span>"and {@usable.size - names_per_square} more"</span> }
     if @usable.is_empty() { <span>"Nobody may be used"</span> }
   </button>
 }

@@ -1,5 +1,8 @@
+import json
 import test_tabs { css, open_tab }
 import ../page_helpers { board }
+import ../rules/sample
+import ../rules/suppliers { Supplier }
 
 with test_tabs
 
@@ -20,4 +23,18 @@ test "a square opens its job check, on the same dates" {
   tab.click(css(".square[data-verdict=waived]"))
   expect board(tab) == ["", "Saffron Table", "Juniper Kitchen"]
   expect tab.value("Site") == "school" and tab.value("Job ends") == "2027-03-29"
+}
+
+test "with nothing required everyone is cleared, a square names just four, and the check warns" {
+  var book = sample.as_of(20_878)
+  for edit checklist in book.checklists { checklist.needs.clear() }
+  book.suppliers =
+    List.filled_by(6, n => Supplier { id: "{n}", name: "Firm {6 - n}", checklists: ["roofing"] })
+  tab = open_tab("/overview")
+  tab.store(:unsent, "register", json.encode(book))
+  expect tab.texts(css(".square span"))[..5]
+    == ["Firm 1", "Firm 2", "Firm 3", "Firm 4", "and 2 more"]
+  expect tab.texts(css(".square strong"))[2..4] == ["6 cleared", "No suppliers"]
+  tab.click("Job check")
+  expect tab.is_visible("Nothing is required for this job, so every supplier is cleared.")
 }
