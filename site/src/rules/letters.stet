@@ -60,7 +60,7 @@ fn speaks_for(gap: Gap, other: Gap) -> Bool {
 // One cause makes several gaps if a waiver cuts it up. Each of those gets the same words here, so
 // the letter has them once.
 fn item(gap: Gap, all: [Gap], book: Register, today: Day) -> Text {
-  alike = all.filter(it => it.need == gap.need and it.cause == gap.cause)
+  alike = all.filter(it => speaks_for(gap, it))
   var text = "- {book.requirement(gap.need.requirement).name}"
   if gap.need.minimum > 0 and gap.cause is not :too_low(_) {
     text.add(" (at least {money.show(gap.need.minimum)})")

@@ -40,3 +40,13 @@ test "a document that nothing asks for is listed as it runs out, but not afterwa
   expect items_for(firm([liability(0, 99)] + extras))
     == ["Food safety permit: Expires on Jan 10, 1970."]
 }
+
+test "a policy that's too small today isn't said to be enough until the job starts" {
+  book = sample.as_of(0)
+  roofer = Supplier { ..firm([liability(0, 99)]), checklists: ["roofing"] }
+  job = Job { work: "roofing", site: "lab", span: days(14, 25) }
+  reminder = reminders.for_one(roofer, book.checklists, reminders.days_ahead(0, 30), job)
+  letter = write(reminder, book, job, 0)
+  expect letter.body.lines().filter(it => it.contains("liability"))
+    == ["- General liability: Covers $1,000,000, but $5,000,000 is needed."]
+}
