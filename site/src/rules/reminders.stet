@@ -60,6 +60,17 @@ pub fn for_one(supplier: Supplier, checklists: [Checklist], ahead: Span, job: Jo
   claim every gap in result.routine { is_real(gap, supplier) }
   claim every gap in result.for_job { is_real(gap, supplier) }
 
+  // Nor is it chased for more than is asked of it, apart from renewing what it holds.
+  claim every gap in result.routine {
+    asked_of(supplier, checklists).has(gap.need) or any document in supplier.documents {
+      gap.need == Need { requirement: document.requirement }
+    }
+  }
+
+  claim every gap in result.for_job {
+    job is some(proposed) and proposed.needs(checklists).has(gap.need)
+  }
+
   // A document that's in force is watched even if nothing asks for it just now.
   held = supplier.documents
     .filter(it => it.span.has(ahead.first))
@@ -83,7 +94,7 @@ pub fn asked_of(supplier: Supplier, checklists: [Checklist]) -> List<Need> {
 
 fn strictest_gaps(supplier: Supplier, asked: [Need], span: Span) -> List<Gap> {
   claim every need in asked { has_all_gaps(result, supplier, need, span) }
-  claim every gap in result { is_real(gap, supplier) }
+  claim every gap in result { asked.has(gap.need) and is_real(gap, supplier) }
 
   gaps.find(supplier, needs.strictest(asked), span)
 }
