@@ -73,6 +73,7 @@ test "no verdict is left on show while the dates are blank or backward" {
 
 test "the bars show each handover, waiver and gap at its true length" {
   tab = open_tab("/")
+  expect tab.texts(css(".axis span"))[..2] == ["Mar 15", "Mar 26"]
   expect bar(tab, "Summit Roofing", "General liability") == [
     "cleared 5; Mar 15 – Mar 19, 2027: covered by LIA-3654",
     "cleared 7; Mar 20 – Mar 26, 2027: covered by LIA-4019",

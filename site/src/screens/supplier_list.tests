@@ -61,3 +61,10 @@ test "a form for a supplier that another tab has deleted says so" {
   expect other.is_visible("This supplier isn't on the register.")
   expect problem(tab).ends_with("was deleted in another tab.")
 }
+
+test "the list looks as far ahead as the messages do" {
+  tab = open_tab("/messages")
+  tab.type("Expiring within", "90 days")
+  tab.click("Suppliers")
+  expect tab.texts(css(".stats dd")) == ["1", "1", "4", "2"]
+}
