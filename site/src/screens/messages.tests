@@ -1,8 +1,49 @@
-import test_tabs { BrowserTab, css, open_tab, role }
+import test_tabs { BrowserTab, css, open_tab, role, wait }
 
 with test_tabs
 
 fn recipients(tab: BrowserTab) -> Text { tab.texts(css("[role=tab] .name")).join(", ") }
+
+fn item_counts(tab: BrowserTab) -> List<Text> { tab.texts(css("[role=tab] .badge")) }
+
+fn draft_for(tab: BrowserTab, supplier: Str) -> Text {
+  tab.click(css("[role=tab] .name", text: supplier))
+  tab.click("Copy")
+  tab.copied() else panic("nothing was copied")
+}
+
+fn items_for(tab: BrowserTab, supplier: Str) -> List<Text> {
+  draft_for(tab, supplier).lines().filter_map(it => it.strip_prefix("- ").map(rest => "{rest}"))
+}
+
+fn open_ticked() -> BrowserTab {
+  tab = open_tab("/messages")
+  if not tab.is_checked(role(:checkbox)) { tab.click(role(:checkbox)) }
+  tab
+}
+
+// The box is unticked, and the sample's drafts have only what's routinely owed.
+fn expect_no_job(tab: BrowserTab) {
+  expect not tab.is_checked(role(:checkbox))
+  expect recipients(tab) == "Copper & Slate, Ironwood Contractors, Saffron Table, Volt Brothers"
+  expect item_counts(tab) == ["1 item", "1 item", "2 items", "1 item"]
+  for supplier in tab.texts(css("[role=tab] .name")) {
+    expect not draft_for(tab, supplier).contains("We're considering")
+  }
+
+  expect items_for(tab, "Copper & Slate") == [
+    "Workers' comp (at least $1,000,000): Expires on Mar 17, 2027, and the next doesn't start until Mar 21, 2027.",
+  ]
+}
+
+// The box is ticked for the job that the page opens with.
+fn expect_first_job(tab: BrowserTab, title: Str = "Roofing at Harbor Lab") {
+  expect tab.is_checked(role(:checkbox))
+  expect item_counts(tab) == ["2 items", "1 item", "2 items", "1 item"]
+  draft = draft_for(tab, "Copper & Slate")
+  expect draft.contains("We're considering Copper & Slate for {title}, Mar 15 – Mar 26, 2027.")
+  expect draft.contains("$5,000,000 is needed")
+}
 
 test "each supplier that owes something has one message, and a renewed policy isn't chased" {
   tab = open_tab("/messages")
@@ -54,4 +95,80 @@ test "the mail link has the address, the subject and the body, with an ampersand
   link = open_tab("/messages").attribute("Open in mail", "href") else ""
   expect link.first_bytes(118)
     == "mailto:office@copper.example?subject=Paperwork%20needed%20from%20Copper%20%26%20Slate&body=Hello%20Tom%20Reyes%2C%0D%0"
+}
+
+test "in a new tab, no message has a job" { expect_no_job(open_tab("/messages")) }
+
+test "ticked or unticked, the choice lasts through a reload" {
+  tab = open_ticked()
+  expect_first_job(tab)
+  tab.reload()
+  expect_first_job(tab)
+  tab.click(role(:checkbox))
+  tab.reload()
+  expect_no_job(tab)
+}
+
+test "a ticked job keeps its dates through a reload on the next day" {
+  tab = open_ticked()
+  wait(24h)
+  tab.reload()
+  expect_first_job(tab)
+}
+
+test "a job at another site needs a tick of its own" {
+  tab = open_ticked()
+  tab.click("Job check")
+  tab.type("Site", "Maple Street School")
+  tab.click("Messages")
+  expect_no_job(tab)
+  tab.click(role(:checkbox))
+  expect draft_for(tab, "Northgate Exteriors").contains("for Roofing at Maple Street School")
+  expect items_for(tab, "Northgate Exteriors") == ["Background check: Nothing is on file."]
+}
+
+test "another date unticks the box, and going back ticks it again" {
+  tab = open_ticked()
+  tab.click("Job check")
+  tab.type("Job ends", "2027-03-27")
+  tab.click("Messages")
+  expect_no_job(tab)
+  tab.click("Job check")
+  tab.type("Job ends", "2027-03-26")
+  tab.click("Messages")
+  expect_first_job(tab)
+}
+
+test "looking at a square of the overview doesn't put its job in the messages" {
+  tab = open_ticked()
+  tab.click("Overview")
+  tab.click(css(".square[data-verdict=blocked]"))
+  expect tab.value("Kind of work") == "catering" and tab.value("Site") == "lab"
+  tab.click("Messages")
+  expect_no_job(tab)
+}
+
+test "the site that stands in for a deleted one isn't ticked" {
+  tab = open_ticked()
+  tab.click("Requirements")
+  tab.click("Delete Harbor Lab")
+  tab.click(role(:button, "Delete"))
+  tab.click("Messages")
+  expect_no_job(tab)
+}
+
+test "a renamed site is still the same job" {
+  tab = open_ticked()
+  tab.click("Requirements")
+  tab.click("Edit Harbor Lab")
+  tab.type("Name", "Dock Lab")
+  tab.click("Save")
+  tab.click("Messages")
+  expect_first_job(tab, title: "Roofing at Dock Lab")
+}
+
+test "each tab has its own choice" {
+  first = open_ticked()
+  expect_no_job(open_tab("/messages"))
+  expect_first_job(first)
 }
