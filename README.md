@@ -31,6 +31,17 @@ the same record, the later save wins.
 2. Where requirements differ, the stricter applies.
 3. A waiver excuses only the named requirement, for its own dates. A supplier whose gaps are all
    excused is **waived**, and one with any other gap is **blocked**.
+4. No message, whether shown, copied or opened in mail, names a job or asks for anything on its
+   account unless staff ticked **Include the proposed job** for that very job: its work, its site and
+   both dates.
+   - The box is ticked only while the job on show is the one that was last ticked. Any other job
+     shows it unticked, however the job came to change. Going back to the ticked job shows it ticked
+     again, and unticking forgets that job.
+   - Renaming the work or the site, or changing what they need, doesn't make it another job.
+   - Ticked or unticked, the choice lasts through a reload, even on a later day, and a visit to other
+     screens. Each tab has its own, and in a newly opened tab the box is unticked. A tab that the
+     browser duplicates or restores starts with the job and the choice that the original had.
+5. Ticked or not, each message lists all that the supplier routinely owes.
 
 SPEC.md leaves these open, so they're choices that the owner may want to change:
 
@@ -41,7 +52,7 @@ SPEC.md leaves these open, so they're choices that the owner may want to change:
 - A job has one kind of work. Only suppliers listed for that work are considered, at any site. If
   nothing is required, they're all cleared, and the job check warns of that.
 - A message covers what every job needs, the supplier's own work and usual sites, any other document
-  of theirs that's in force, and the proposed job unless that's unticked. "About to expire" means
+  of theirs that's in force, and the proposed job if that's ticked. "About to expire" means
   within 30 days, which can be changed. A document isn't chased if a sufficient renewal follows it at once.
 - Amounts are in whole dollars, and "today" is the date on the reader's device.
 
@@ -65,6 +76,8 @@ These hold for every input to the functions in site/src/rules.
 ## What's only tested
 
 - All that the screens draw, and that they pass the right job and dates to the rules.
+- That the messages have a job only while it's ticked (rule 4). Two tabs are used at random, and
+  compared with a model after each step.
 - The cause that's given for a gap, whether it's marked as waived, and which document or waiver is named.
 - Turning gaps into one message for each supplier: its words, the merging of repeats, how far ahead
   it looks, and the expiry of documents that nothing asks for.

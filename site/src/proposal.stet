@@ -8,7 +8,9 @@ import ./rules/clearance { Job }
 import ./rules/needs { Checklist, Id }
 import ./rules/spans { Day, Span }
 
-data Entries { work: Id = "", site: Id = "", first: Date?, last: Date? }
+// `ticked` is the job that was last ticked for the messages. It's saved with the dates, so that a
+// tick also stops the starting ones from moving on at tomorrow's reload.
+data Entries { work: Id = "", site: Id = "", first: Date?, last: Date?, ticked: Job? = none }
 Entries is Json
 
 live entries = storage.slot("job", starting_entries(calendar.opened_on), area: :tab)
@@ -26,10 +28,14 @@ pub live span: Span? = if @first is some(from) and @last is some(to) {
 
 pub live job = job_of(@work, @site, @span)
 
+// Staff may only be looking at `job`, so this is the only one that a supplier may be told of.
+pub live ticked_job = if @job == @entries.value.ticked { @job } else { none }
+
 pub fn set_work(id: Id) { @entries.change(it => it.work = id) }
 pub fn set_site(id: Id) { @entries.change(it => it.site = id) }
 pub fn set_first(date: Date?) { @entries.change(it => it.first = date) }
 pub fn set_last(date: Date?) { @entries.change(it => it.last = date) }
+pub fn set_ticked(chosen: Job?) { @entries.change(it => it.ticked = chosen) }
 
 fn starting_entries(today: Day) -> Entries {
   Entries { first: Date.from_day_number(today + 14), last: Date.from_day_number(today + 25) }

@@ -12,10 +12,8 @@ import ../rules/letters { Letter }
 import ../rules/reminders
 import ../rules/wording
 
-var includes_job = true
-
 live drafted = {
-  job = if @includes_job { proposal.job } else { none }
+  job = proposal.ticked_job
   var due = reminders.for_all(office.book.suppliers, office.book.checklists, notice.ahead, job)
   locale.sort_by(edit due, it => it.supplier.name)
   due.map(it => letters.write(it, office.book, job, calendar.today))
@@ -65,7 +63,11 @@ view Settings() {
     </label>
     if proposal.job is some(job) {
       <label>
-        <input type="checkbox" checked={edit @includes_job}/>
+        <input
+          type="checkbox"
+          checked={proposal.ticked_job is not none}
+          on.change={proposal.set_ticked(if checked { job } else { none })}
+        />
         "Include the proposed job: {letters.job_title(job, office.book)}"
       </label>
     }

@@ -18,7 +18,7 @@ fn items_for(tab: BrowserTab, supplier: Str) -> List<Text> {
 
 fn open_ticked() -> BrowserTab {
   tab = open_tab("/messages")
-  if not tab.is_checked(role(:checkbox)) { tab.click(role(:checkbox)) }
+  tab.click(role(:checkbox))
   tab
 }
 
@@ -46,9 +46,9 @@ fn expect_first_job(tab: BrowserTab, title: Str = "Roofing at Harbor Lab") {
 }
 
 test "each supplier that owes something has one message, and a renewed policy isn't chased" {
-  tab = open_tab("/messages")
+  tab = open_ticked()
   expect recipients(tab) == "Copper & Slate, Ironwood Contractors, Saffron Table, Volt Brothers"
-  expect tab.texts(css("[role=tab] .badge")) == ["2 items", "1 item", "2 items", "1 item"]
+  expect item_counts(tab) == ["2 items", "1 item", "2 items", "1 item"]
   tab.type("Expiring within", "60 days")
   tab.reload()
   expect recipients(tab)
@@ -60,6 +60,7 @@ test "a message has the job's gaps and then the routine ones, with nothing said 
   tab.type("Kind of work", "Catering")
   tab.type("Site", "Maple Street School")
   tab.click("Messages")
+  tab.click(role(:checkbox))
   tab.click(css("[role=tab] .name", text: "Saffron Table"))
   tab.click("Copy")
   expect tab.copied() == """
@@ -81,7 +82,7 @@ test "a message has the job's gaps and then the routine ones, with nothing said 
 }
 
 test "the proposed job can be left out" {
-  tab = open_tab("/messages")
+  tab = open_ticked()
   expect tab.has_text(css(".letter"), "$5,000,000 is needed")
   tab.click(role(:checkbox))
   expect not tab.has_text(css(".letter"), "$5,000,000 is needed")
@@ -171,4 +172,24 @@ test "each tab has its own choice" {
   first = open_ticked()
   expect_no_job(open_tab("/messages"))
   expect_first_job(first)
+}
+
+test "a job that was saved with no choice opens unticked" {
+  tab = open_tab("/messages")
+  tab.store(
+    :tab,
+    "job",
+    `{"work":"catering","site":"lab","first":"2027-04-01","last":"2027-04-02"}`,
+  )
+  tab.reload()
+  expect tab.is_visible("Include the proposed job: Catering at Harbor Lab, Apr 1 – Apr 2, 2027")
+  expect_no_job(tab)
+}
+
+test "if the browser refuses to save, unticking still takes the job out, and staff are told" {
+  tab = open_ticked()
+  tab.set_storage_full(true)
+  tab.click(role(:checkbox))
+  expect tab.has_text(role(:alert), "Your changes couldn't be saved on this device.")
+  expect_no_job(tab)
 }
