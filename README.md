@@ -41,7 +41,8 @@ the same record, the later save wins.
    - Ticked or unticked, the choice lasts through a reload, even on a later day, and a visit to other
      screens. Each tab has its own, and in a newly opened tab the box is unticked. A tab that the
      browser duplicates or restores starts with the job and the choice that the original had.
-5. Ticked or not, each message lists all that the supplier routinely owes.
+5. Ticked or not, each message lists all that the supplier routinely owes. If the job has the same
+   gap, it's listed once, under the job, unless the routine amount is the higher.
 
 SPEC.md leaves these open, so they're choices that the owner may want to change:
 

@@ -1,4 +1,5 @@
-import ./fixtures { days, document, firm, waiver }
+import ./fixtures { Few, Level, Paper, days, document, firm, firm_with, waiver }
+import ./needs { Checklist, Need, Requirement }
 import ./sample
 import ./suppliers { Document }
 
@@ -49,4 +50,62 @@ test "a policy that's too small today isn't said to be enough until the job star
   letter = write(reminder, book, job, 0)
   expect letter.body.lines().filter(it => it.contains("liability"))
     == ["- General liability: Covers $1,000,000, but $5,000,000 is needed."]
+}
+
+test "with a job or without, a letter has an item for each routine gap" (
+  papers: List<Paper>,
+  usual: Level,
+  at_site: Level,
+  start: Few,
+  length: Few,
+) {
+  book = Register {
+    requirements: ["liability", "license"].map(id => Requirement {
+      id,
+      name: id,
+      kind: :insurance,
+    }),
+    checklists: [
+      Checklist {
+        id: "work",
+        scope: :work,
+        name: "Work",
+        needs: [Need { requirement: "liability", minimum: usual }],
+      },
+      Checklist {
+        id: "site",
+        scope: :site,
+        name: "Site",
+        needs: [
+          Need { requirement: "liability", minimum: at_site },
+          Need { requirement: "license" },
+        ],
+      },
+      Checklist { id: "light", scope: :work, name: "Light work" },
+    ],
+    suppliers: [],
+  }
+
+  supplier = Supplier { ..firm_with(papers), checklists: ["work", "light"] }
+
+  // The job may need less than the supplier's usual work does, or more.
+  for job in [none, some(Job { work: "light", site: "site", span: days(start, start + length) })] {
+    reminder = reminders.for_one(supplier, book.checklists, days(4, 16), job)
+    lines = write(reminder, book, job, 4).body.lines()
+    for gap in reminder.routine {
+      // An item that asks for more, for the same cause, stands for it.
+      enough = [gap.need.minimum, max(gap.need.minimum, at_site)].map(minimum => Gap {
+        ..gap,
+        need: Need { ..gap.need, minimum },
+      })
+
+      expect lines.any(line => enough.any(it => asks_for(line, it, 4)))
+    }
+  }
+}
+
+fn asks_for(line: Str, gap: Gap, today: Day) -> Bool {
+  line.starts_with("- {gap.need.requirement}")
+    and line.contains(wording.cause(gap, today))
+    and (gap.need.minimum == 0 or line.contains(money.show(gap.need.minimum)))
 }
