@@ -37,6 +37,8 @@ test "a new supplier is blocked, and has a message even with no address" {
   tab.click("Messages")
   expect tab.is_visible("No email address is on file")
     and tab.has_text(css(".letter"), "Hello Apex,")
+  expect tab.texts(css("[role=tab] .badge"))[0] == "3 items"
+  tab.click(role(:checkbox))
   expect tab.texts(css("[role=tab] .badge"))[0] == "4 items"
 }
 
