@@ -1,7 +1,7 @@
 // How one need is met, or isn't, on each day of a span.
 import ./needs { Need }
 import ./spans { Day, Span }
-import ./suppliers { Document, Supplier, Waiver, is_documented, is_excused }
+import ./suppliers { Document, Supplier, Waiver, is_documented, is_excused, is_in_force }
 
 pub table Verdict | label: Str {
   cleared         | "Cleared"
@@ -38,7 +38,9 @@ pub fn stretches(supplier: Supplier, need: Need, span: Span) -> List<Stretch> {
     span.first <= stretch.span.first and stretch.span.last <= span.last
   }
 
-  // A stretch's verdict is true of each of its days.
+  claim are_in_order(result)
+
+  // A stretch's verdict, and the papers that it names, are true of each of its days.
   claim every stretch in result { is_true_to(stretch, supplier, need) }
 
   var found = List<Stretch>()
@@ -52,10 +54,41 @@ pub fn stretches(supplier: Supplier, need: Need, span: Span) -> List<Stretch> {
   found
 }
 
+// Each stretch starts on the day after the one before it ends, and no two share a day.
+pub spec fn are_in_order(found: [Stretch]) -> Bool {
+  every later in 1..found.size {
+    found[later - 1].span.last + 1 == found[later].span.first
+      and every earlier in 0..later { found[earlier].span.last < found[later].span.first }
+  }
+}
+
 pub spec fn is_true_to(stretch: Stretch, supplier: Supplier, need: Need) -> Bool {
   every day in stretch.span.first..=stretch.span.last {
-    verdict_on(supplier, need, day) == stretch.standing.verdict
+    holds_on(stretch.standing, supplier, need, day)
   }
+}
+
+spec fn holds_on(standing: Standing, supplier: Supplier, need: Need, day: Int) -> Bool {
+  names_largest_document = match standing.document {
+    some(named) => supplier.documents.has(named)
+      and is_in_force(named, need, day)
+      and every other in supplier.documents {
+        if is_in_force(other, need, day) { other.amount <= named.amount }
+      }
+    none => every other in supplier.documents { not is_in_force(other, need, day) }
+  }
+
+  names_its_waiver = match standing.waiver {
+    some(named) => standing.verdict == :waived
+      and supplier.waivers.has(named)
+      and named.requirement == need.requirement
+      and named.span.first <= day <= named.span.last
+    none => standing.verdict != :waived
+  }
+
+  standing.verdict == verdict_on(supplier, need, day)
+    and names_largest_document
+    and names_its_waiver
 }
 
 // Returns the longest stretch that the span begins with.
@@ -74,7 +107,7 @@ fn stretch_from(supplier: Supplier, need: Need, span: Span) -> Stretch {
 
 // Policies that overlap aren't added up. One of them has to be enough by itself.
 fn standing_on(supplier: Supplier, need: Need, day: Day) -> Standing {
-  claim result.verdict == verdict_on(supplier, need, day)
+  claim holds_on(result, supplier, need, day)
 
   document = supplier.documents
     .filter(it => it.requirement == need.requirement and it.span.has(day))
@@ -96,6 +129,14 @@ fn steady_until(supplier: Supplier, need: Need, from: Day, limit: Day) -> Day {
     verdict_on(supplier, need, day) == verdict_on(supplier, need, from)
   }
 
+  claim every document in supplier.documents {
+    if document.requirement == need.requirement { is_steady(document.span, from, result) }
+  }
+
+  claim every waiver in supplier.waivers {
+    if waiver.requirement == need.requirement { is_steady(waiver.span, from, result) }
+  }
+
   var last = limit
   for document in supplier.documents {
     if document.requirement == need.requirement { last = before_edge(document.span, from, last) }
@@ -106,6 +147,11 @@ fn steady_until(supplier: Supplier, need: Need, from: Day, limit: Day) -> Day {
   }
 
   last
+}
+
+// The span has all of these days, or none of them.
+spec fn is_steady(span: Span, first: Int, last: Int) -> Bool {
+  (span.first <= first and last <= span.last) or last < span.first or span.last < first
 }
 
 // Returns how far one can go from `from` toward `limit` without entering or leaving the span.

@@ -40,7 +40,7 @@ test "a span can be the whole calendar" {
   expect found.map(it => it.span) == [days(-719_528, 9), days(10, 20), days(21, 2_932_896)]
 }
 
-// The proofs cover the verdicts. This checks the papers that the page names beside them.
+// No claim says that a stretch is as long as it can be. The rest is proved too.
 test "each stretch names the right papers, and is as long as it can be" (
   papers: List<Paper>,
   start: Few,

@@ -25,7 +25,7 @@ pub data Supplier {
   waivers: List<Waiver> = [],
 }
 
-// These two are the specification's words, which the claims hold the code to. The code never calls
+// These are the specification's words, which the claims hold the code to. The code never calls
 // them, so that one slip can't change both.
 
 pub spec fn is_documented(supplier: Supplier, need: Need, day: Int) -> Bool {
@@ -40,4 +40,9 @@ pub spec fn is_excused(supplier: Supplier, need: Need, day: Int) -> Bool {
   any waiver in supplier.waivers {
     waiver.requirement == need.requirement and waiver.span.first <= day <= waiver.span.last
   }
+}
+
+// The document is of the right sort and has that day, whatever its amount.
+pub spec fn is_in_force(document: Document, need: Need, day: Int) -> Bool {
+  document.requirement == need.requirement and document.span.first <= day <= document.span.last
 }
