@@ -1,5 +1,5 @@
 // Decides who may be used for a job.
-import ./coverage { Stretch, Verdict, verdict_on }
+import ./coverage { Stretch, Verdict, are_in_order, is_true_to, verdict_on }
 import ./needs { Checklist, Id, Need, is_as_strict }
 import ./spans { Span }
 import ./suppliers { Supplier, is_documented, is_excused }
@@ -23,6 +23,10 @@ pub fn Job.needs(self, checklists: [Checklist]) -> List<Need> {
 
   claim every kept in result {
     any checklist in checklists { applies(checklist, self) and checklist.needs.has(kept) }
+  }
+
+  claim every later in 0..result.size {
+    every earlier in 0..later { result[earlier].requirement != result[later].requirement }
   }
 
   needs.strictest(checklists.filter(it => @follows(it)).flat_map(it => it.needs))
@@ -62,10 +66,30 @@ spec fn has_unexcused_gap(supplier: Supplier, checklists: [Checklist], job: Job)
   }
 }
 
+// There's one finding for each need, in the same order, and each is that need's timeline.
+spec fn are_findings_of(
+  findings: [Finding],
+  supplier: Supplier,
+  needed: [Need],
+  span: Span,
+) -> Bool {
+  findings.map(it => it.need) == needed
+    and every finding in findings { is_timeline(finding, supplier, span) }
+}
+
+// The stretches run from the span's first day to its last, and each is true of its own days.
+spec fn is_timeline(finding: Finding, supplier: Supplier, span: Span) -> Bool {
+  finding.stretches.first()?.span.first == span.first
+    and finding.stretches.last()?.span.last == span.last
+    and are_in_order(finding.stretches)
+    and every stretch in finding.stretches { is_true_to(stretch, supplier, finding.need) }
+}
+
 pub fn assess(supplier: Supplier, checklists: [Checklist], job: Job) -> Assessment {
   claim identical(result.supplier, supplier)
   claim (result.verdict == :cleared) == is_fully_documented(supplier, checklists, job)
   claim (result.verdict == :blocked) == has_unexcused_gap(supplier, checklists, job)
+  claim are_findings_of(result.findings, supplier, job.needs(checklists), job.span)
 
   // Nobody is blocked, or said to rely on a waiver, without a stretch to show for it.
   claim if result.verdict != :cleared { has_verdict(result.findings, result.verdict) }
@@ -75,6 +99,7 @@ pub fn assess(supplier: Supplier, checklists: [Checklist], job: Job) -> Assessme
 }
 
 pub fn examine_all(supplier: Supplier, needed: [Need], span: Span) -> List<Finding> {
+  claim are_findings_of(result, supplier, needed, span)
   claim every verdict: Verdict {
     has_verdict(result, verdict) == any need in needed {
       any day in span.first..=span.last { verdict_on(supplier, need, day) == verdict }
@@ -85,6 +110,7 @@ pub fn examine_all(supplier: Supplier, needed: [Need], span: Span) -> List<Findi
 }
 
 fn examine(supplier: Supplier, need: Need, span: Span) -> Finding {
+  claim result.need == need and is_timeline(result, supplier, span)
   claim every verdict: Verdict {
     result.has(verdict)
       == any day in span.first..=span.last { verdict_on(supplier, need, day) == verdict }
@@ -108,6 +134,10 @@ pub fn assess_all(suppliers: [Supplier], checklists: [Checklist], job: Job) -> L
   claim every one in result {
     (one.verdict == :cleared) == is_fully_documented(one.supplier, checklists, job)
       and (one.verdict == :blocked) == has_unexcused_gap(one.supplier, checklists, job)
+  }
+
+  claim every one in result {
+    are_findings_of(one.findings, one.supplier, job.needs(checklists), job.span)
   }
 
   suppliers.filter(it => it.checklists.has(job.work)).map(it => assess(it, checklists, job))
