@@ -56,9 +56,11 @@ pub fn for_one(supplier: Supplier, checklists: [Checklist], ahead: Span, job: Jo
     }
   }
 
-  // A supplier is never chased for what it has already sent.
-  claim every gap in result.routine { is_real(gap, supplier) }
-  claim every gap in result.for_job { is_real(gap, supplier) }
+  // A supplier is never chased for what it has already sent, or told anything untrue of it.
+  claim every gap in result.routine { is_real(gap, supplier, ahead) }
+  claim every gap in result.for_job {
+    job is some(proposed) and is_real(gap, supplier, proposed.span)
+  }
 
   // Nor is it chased for more than is asked of it, apart from renewing what it holds.
   claim every gap in result.routine {
@@ -94,7 +96,7 @@ pub fn asked_of(supplier: Supplier, checklists: [Checklist]) -> List<Need> {
 
 fn strictest_gaps(supplier: Supplier, asked: [Need], span: Span) -> List<Gap> {
   claim every need in asked { has_all_gaps(result, supplier, need, span) }
-  claim every gap in result { asked.has(gap.need) and is_real(gap, supplier) }
+  claim every gap in result { asked.has(gap.need) and is_real(gap, supplier, span) }
 
   gaps.find(supplier, needs.strictest(asked), span)
 }
