@@ -46,7 +46,7 @@ spec fn applies(checklist: Checklist, job: Job) -> Bool {
   checklist.scope == :every_job or [job.work, job.site].has(checklist.id)
 }
 
-spec fn is_fully_documented(supplier: Supplier, checklists: [Checklist], job: Job) -> Bool {
+pub spec fn is_fully_documented(supplier: Supplier, checklists: [Checklist], job: Job) -> Bool {
   every checklist in checklists {
     if applies(checklist, job) {
       every need in checklist.needs {

@@ -1,5 +1,5 @@
 // Works out what each supplier should be asked for.
-import ./clearance { Job }
+import ./clearance { Job, is_fully_documented }
 import ./gaps { Gap, is_real }
 import ./needs { Checklist, Need, is_as_strict }
 import ./spans { Day, Span }
@@ -28,7 +28,45 @@ pub fn Reminder.health(self, today: Day) -> Health {
 // The days to look at. There's one more than the notice, since a document that expires on the
 // notice's last day leaves no gap until the day after.
 pub fn days_ahead(today: Day, notice_days: u8) -> Span {
+  claim result.first == today
+  claim every last_day: Day {
+    (last_day < result.last) == (last_day - today <= notice_days)
+  }
+
   Span { first: today, last: today + notice_days + 1 }
+}
+
+// Every job's checklist, or that of one of the supplier's own kinds of work or usual sites.
+pub spec fn is_usual(checklist: Checklist, supplier: Supplier) -> Bool {
+  checklist.scope == :every_job or supplier.checklists.has(checklist.id)
+}
+
+spec fn lacks(supplier: Supplier, need: Need, span: Span) -> Bool {
+  any day in span.first..=span.last { not is_documented(supplier, need, day) }
+}
+
+// In the days ahead, a usual need isn't met, or a sort of paperwork that it holds today runs out.
+pub spec fn owes_routinely(supplier: Supplier, checklists: [Checklist], ahead: Span) -> Bool {
+  falls_short = any checklist in checklists {
+    is_usual(checklist, supplier) and any need in checklist.needs { lacks(supplier, need, ahead) }
+  }
+
+  runs_out = any document in supplier.documents {
+    document.span.first <= ahead.first <= document.span.last
+      and lacks(supplier, Need { requirement: document.requirement }, ahead)
+  }
+
+  falls_short or runs_out
+}
+
+spec fn owes_for_job(supplier: Supplier, checklists: [Checklist], job: Job?) -> Bool {
+  job is some(proposed)
+    and supplier.checklists.has(proposed.work)
+    and not is_fully_documented(supplier, checklists, proposed)
+}
+
+pub spec fn owes(supplier: Supplier, checklists: [Checklist], ahead: Span, job: Job?) -> Bool {
+  owes_routinely(supplier, checklists, ahead) or owes_for_job(supplier, checklists, job)
 }
 
 // Returns one reminder for each supplier that owes anything.
@@ -38,14 +76,28 @@ pub fn for_all(
   ahead: Span,
   job: Job?,
 ) -> List<Reminder> {
+  claim result.map(it => it.supplier) == suppliers.filter(it => owes(it, checklists, ahead, job))
+  claim every one in result { one == for_one(one.supplier, checklists, ahead, job) }
+
   suppliers.map(it => for_one(it, checklists, ahead, job)).filter(it => not it.is_empty())
 }
 
 pub fn for_one(supplier: Supplier, checklists: [Checklist], ahead: Span, job: Job?) -> Reminder {
+  claim identical(result.supplier, supplier)
+  claim result.routine.is_empty() == not owes_routinely(supplier, checklists, ahead)
+  claim result.for_job.is_empty() == not owes_for_job(supplier, checklists, job)
+
   // Nothing is left out that every job, or the supplier's own work or sites, will need.
   claim every checklist in checklists {
-    if checklist.scope == :every_job or supplier.checklists.has(checklist.id) {
+    if is_usual(checklist, supplier) {
       every need in checklist.needs { has_all_gaps(result.routine, supplier, need, ahead) }
+    }
+  }
+
+  // Nor is a day with no document at all of a sort that it holds today.
+  claim every document in supplier.documents {
+    if document.span.has(ahead.first) {
+      has_all_gaps(result.routine, supplier, Need { requirement: document.requirement }, ahead)
     }
   }
 
@@ -65,7 +117,7 @@ pub fn for_one(supplier: Supplier, checklists: [Checklist], ahead: Span, job: Jo
   // Nor is it chased for more than is asked of it, apart from renewing what it holds.
   claim every gap in result.routine {
     asked_of(supplier, checklists).has(gap.need) or any document in supplier.documents {
-      gap.need == Need { requirement: document.requirement }
+      document.span.has(ahead.first) and gap.need == Need { requirement: document.requirement }
     }
   }
 
@@ -84,11 +136,25 @@ pub fn for_one(supplier: Supplier, checklists: [Checklist], ahead: Span, job: Jo
     for_job = gaps.find(supplier, proposed.needs(checklists), proposed.span)
   }
 
+  prove every gap in routine { not is_documented(supplier, gap.need, gap.span.first) }
+  prove if routine.first() is some(gap) {
+    lacks(supplier, gap.need, ahead) and owes_routinely(supplier, checklists, ahead)
+  }
+
+  prove if for_job.first() is some(gap) {
+    not is_documented(supplier, gap.need, gap.span.first)
+      and owes_for_job(supplier, checklists, job)
+  }
+
   Reminder { supplier, for_job, routine }
 }
 
 // What a supplier needs for all of its kinds of work and all of its sites, before it's combined.
 pub fn asked_of(supplier: Supplier, checklists: [Checklist]) -> List<Need> {
+  claim every need: Need {
+    result.has(need) == checklists.any(it => is_usual(it, supplier) and it.needs.has(need))
+  }
+
   checklists
     .filter(it => it.scope == :every_job or supplier.checklists.has(it.id))
     .flat_map(it => it.needs)
