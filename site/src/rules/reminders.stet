@@ -3,7 +3,7 @@ import ./clearance { Job, is_fully_documented }
 import ./gaps { Gap, is_real }
 import ./needs { Checklist, Need, is_as_strict }
 import ./spans { Day, Span }
-import ./suppliers { Supplier, is_documented }
+import ./suppliers { Supplier, is_documented, is_excused }
 
 // `for_job` are the gaps in the proposed job, and `routine` are those in the days ahead.
 pub data Reminder { supplier: Supplier, for_job: List<Gap>, routine: List<Gap> }
@@ -23,6 +23,25 @@ pub fn Reminder.health(self, today: Day) -> Health {
   if present.any(gap => gap.waiver is none) { return :incomplete }
   if not present.is_empty() { return :waived }
   if @routine.is_empty() { :in_order } else { :expiring }
+}
+
+// The state in the list of suppliers, in terms of their papers. Today is the first day ahead.
+pub proof fn health_is_true(supplier: Supplier, checklists: [Checklist], ahead: Span) {
+  spec health = for_one(supplier, checklists, ahead, none).health(ahead.first)
+  spec unmet =
+    asked_of(supplier, checklists).filter(it => not is_documented(supplier, it, ahead.first))
+  claim (health == :incomplete) == unmet.any(it => not is_excused(supplier, it, ahead.first))
+  claim (health is :incomplete | :waived) == not unmet.is_empty()
+  claim (health == :in_order) == not owes_routinely(supplier, checklists, ahead)
+
+  // A document that's only watched is in force today, so a gap today is in something that's asked.
+  prove every gap in for_one(supplier, checklists, ahead, none).routine {
+    if gap.span.has(ahead.first) {
+      not is_documented(supplier, gap.need, ahead.first)
+        and asked_of(supplier, checklists).has(gap.need)
+        and unmet.has(gap.need)
+    }
+  }
 }
 
 // The days to look at. There's one more than the notice, since a document that expires on the
@@ -136,6 +155,7 @@ pub fn for_one(supplier: Supplier, checklists: [Checklist], ahead: Span, job: Jo
     for_job = gaps.find(supplier, proposed.needs(checklists), proposed.span)
   }
 
+  // A gap's first day shows that something is owed.
   prove every gap in routine { not is_documented(supplier, gap.need, gap.span.first) }
   prove if routine.first() is some(gap) {
     lacks(supplier, gap.need, ahead) and owes_routinely(supplier, checklists, ahead)
