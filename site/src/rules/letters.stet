@@ -1,21 +1,44 @@
 // Puts a reminder into words.
 import ./clearance { Job }
 import ./gaps { Gap }
+import ./joining
 import ./money
+import ./needs { is_as_strict }
 import ./register { Register }
-import ./reminders { Reminder }
-import ./spans { Day }
+import ./reminders { Reminder, owes }
+import ./spans { Day, Span }
 import ./suppliers { Supplier }
 import ./wording
 
 pub data Letter { supplier: Supplier, subject: Text, body: Text, item_count: Int }
 
+// Writes one letter to each supplier that owes anything. Today is the first of the days ahead.
+pub fn write_all(book: Register, ahead: Span, job: Job?) -> List<Letter> {
+  claim result.map(it => it.supplier)
+    == book.suppliers.filter(it => owes(it, book.checklists, ahead, job))
+  claim every letter in result {
+    letter == write(
+      reminders.for_one(letter.supplier, book.checklists, ahead, job),
+      book,
+      job,
+      ahead.first,
+    )
+  }
+
+  reminders.for_all(book.suppliers, book.checklists, ahead, job)
+    .map(it => write(it, book, job, ahead.first))
+}
+
 pub fn write(reminder: Reminder, book: Register, job: Job?, today: Day) -> Letter {
+  proved require job is not none or reminder.for_job.is_empty()
+  spec items = itemize(reminder, book, today)
+  claim identical(result.supplier, reminder.supplier)
+  claim every line in items.for_job { result.body.contains(line) }
+  claim every line in items.routine { result.body.contains(line) }
+  claim result.item_count == items.for_job.size + items.routine.size
+
   supplier = reminder.supplier
-  all = reminder.for_job + reminder.routine
-  for_job = distinct(reminder.for_job.map(gap => item(gap, all, book, today)))
-  remaining = reminder.routine.filter(gap => not reminder.for_job.any(it => speaks_for(it, gap)))
-  routine = distinct(remaining.map(gap => item(gap, all, book, today)))
+  Items { for_job, routine } = itemize(reminder, book, today)
 
   var paragraphs: List<Text> = [
     "Hello {if supplier.contact == "" { supplier.name } else { supplier.contact }},",
@@ -34,6 +57,11 @@ pub fn write(reminder: Reminder, book: Register, job: Job?, today: Day) -> Lette
     "Please reply with a copy of each new document.",
     "Thank you,\nThe purchasing office",
   ]
+
+  // Each line is in its list's paragraph, and so in the body.
+  proof joining.keeps_each_part(for_job, "\n")
+  proof joining.keeps_each_part(routine, "\n")
+
   Letter {
     supplier,
     subject: "Paperwork needed from {supplier.name}",
@@ -50,6 +78,54 @@ fn job_opening(supplier: Supplier, job: Job, book: Register) -> Text {
   "We're considering {supplier.name} for {job_title(job, book)}. For that job we need:"
 }
 
+// The lines of a letter's two lists.
+data Items { for_job: List<Text>, routine: List<Text> }
+
+fn itemize(reminder: Reminder, book: Register, today: Day) -> Items {
+  // Merging loses no gap. A routine one only gives way to a job's that asks for at least as much.
+  claim every gap in reminder.for_job { result.for_job.any(line => asks(line, gap, book, today)) }
+  claim every gap in reminder.routine {
+    is_under_job(gap, reminder) or result.routine.any(line => asks(line, gap, book, today))
+  }
+
+  // No line is made up, or comes twice in its list.
+  claim every line in result.for_job { reminder.for_job.any(gap => asks(line, gap, book, today)) }
+  claim every line in result.routine {
+    reminder.routine.any(gap => not is_under_job(gap, reminder) and asks(line, gap, book, today))
+  }
+
+  claim has_no_repeats(result.for_job) and has_no_repeats(result.routine)
+
+  all = reminder.for_job + reminder.routine
+  for_job = distinct(reminder.for_job.map(gap => item(gap, all, book, today)))
+  remaining = reminder.routine.filter(gap => not reminder.for_job.any(it => speaks_for(it, gap)))
+  routine = distinct(remaining.map(gap => item(gap, all, book, today)))
+  Items { for_job, routine }
+}
+
+// The line begins with the gap's paperwork, the amount that's needed and the cause.
+spec fn asks(line: Str, gap: Gap, book: Register, today: Day) -> Bool {
+  name = book.requirement(gap.need.requirement).name
+  cause = wording.cause(gap, today)
+  if gap.need.minimum == 0 or gap.cause is :too_low(_) {
+    line.starts_with("- {name}: {cause}")
+  } else {
+    line.starts_with("- {name} (at least {money.show(gap.need.minimum)}): {cause}")
+  }
+}
+
+spec fn is_under_job(gap: Gap, reminder: Reminder) -> Bool {
+  any other in reminder.for_job {
+    other.cause == gap.cause and is_as_strict(other.need, gap.need)
+  }
+}
+
+spec fn has_no_repeats(texts: [Text]) -> Bool {
+  every later in 0..texts.size {
+    every earlier in 0..later { texts[earlier] != texts[later] }
+  }
+}
+
 // Asking for a $5M policy and "also" a $2M one would read as a request for two.
 fn speaks_for(gap: Gap, other: Gap) -> Bool {
   gap.cause == other.cause
@@ -60,6 +136,8 @@ fn speaks_for(gap: Gap, other: Gap) -> Bool {
 // One cause makes several gaps if a waiver cuts it up. Each of those gets the same words here, so
 // the letter has them once.
 fn item(gap: Gap, all: [Gap], book: Register, today: Day) -> Text {
+  claim asks(result, gap, book, today)
+
   alike = all.filter(it => speaks_for(gap, it))
   var text = "- {book.requirement(gap.need.requirement).name}"
   if gap.need.minimum > 0 and gap.cause is not :too_low(_) {
@@ -82,6 +160,10 @@ fn item(gap: Gap, all: [Gap], book: Register, today: Day) -> Text {
 }
 
 fn distinct(texts: [Text]) -> List<Text> {
+  claim every text in texts { result.has(text) }
+  claim every text in result { texts.has(text) }
+  claim has_no_repeats(result)
+
   var kept = List<Text>()
   for text in texts {
     if not kept.has(text) { kept.push(text) }

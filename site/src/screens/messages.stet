@@ -3,20 +3,17 @@ import icons { Icon }
 import locale
 import widgets/tabs
 import widgets/toasts
-import ../calendar
 import ../frame { Frame }
 import ../notice
 import ../office
 import ../proposal
 import ../rules/letters { Letter }
-import ../rules/reminders
 import ../rules/wording
 
 live drafted = {
-  job = proposal.ticked_job
-  var due = reminders.for_all(office.book.suppliers, office.book.checklists, notice.ahead, job)
-  locale.sort_by(edit due, it => it.supplier.name)
-  due.map(it => letters.write(it, office.book, job, calendar.today))
+  var all = letters.write_all(office.book, notice.ahead, proposal.ticked_job)
+  locale.sort_by(edit all, it => it.supplier.name)
+  all
 }
 
 view Messages(edit to: Text = "") at "/messages" in Frame {
