@@ -52,9 +52,16 @@ SPEC.md leaves these open, so they're choices that the owner may want to change:
   a reason and an approver's name. Messages still ask for the waived document.
 - A job has one kind of work. Only suppliers listed for that work are considered, at any site. If
   nothing is required, they're all cleared, and the job check warns of that.
-- A message covers what every job needs, the supplier's own work and usual sites, any other document
-  of theirs that's in force, and the proposed job if that's ticked. "About to expire" means
-  within 30 days, which can be changed. A document isn't chased if a sufficient renewal follows it at once.
+- A message covers the supplier's usual needs, which are those of every job, of its own work and of
+  its usual sites, and the proposed job if that's ticked. "About to expire" means within 30 days,
+  which can be changed. Any other sort of paperwork that it holds today is chased only if one of
+  those days would have no document of that sort, of any amount.
+- **A document that expires is in no message if it leaves no gap,** because a sufficient one follows
+  it at once or runs on beside it. So nothing is said of a $5,000,000 policy that ends in 10 days,
+  over a $1,000,000 one that runs on and meets the usual needs, unless a ticked job needs the
+  larger amount after that.
+- A message names only the waivers that excuse the days it looks at. "We've waived this for … only"
+  leaves out a further waiver that starts after those days.
 - Amounts are in whole dollars, and "today" is the date on the reader's device.
 
 ## What's proved

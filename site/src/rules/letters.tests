@@ -42,6 +42,53 @@ test "a document that nothing asks for is listed as it runs out, but not afterwa
     == ["Food safety permit: Expires on Jan 10, 1970."]
 }
 
+test "a large policy that ends over a sufficient one is only chased for a job that needs it" {
+  supplier = Supplier {
+    ..firm([
+      liability(-99, 10, 5_000_000),
+      liability(-99, 99),
+      document("workers", days(0, 99), 500_000),
+      document("hazmat", days(0, 99)),
+    ]),
+    checklists: ["odd-jobs"],
+  }
+
+  var book = Register { ..sample.as_of(0), suppliers: [supplier] }
+  book.checklists.push(Checklist { id: "odd-jobs", scope: :work, name: "Odd jobs" })
+  expect all_items(book, none).is_empty()
+  expect all_items(book, Job { work: "odd-jobs", site: "office", span: days(5, 20) }).is_empty()
+  expect all_items(book, Job { work: "odd-jobs", site: "lab", span: days(5, 10) }).is_empty()
+
+  chased = "- General liability: Covers $1,000,000, but $5,000,000 is needed. That applies from Jan 12, 1970."
+  expect all_items(book, Job { work: "odd-jobs", site: "lab", span: days(5, 11) }) == [chased]
+
+  // Once the lab is a usual site, the smaller policy is no longer sufficient.
+  book.suppliers[0].checklists.push("lab")
+  expect all_items(book, none) == [chased]
+}
+
+test "a policy that nothing asks for isn't chased if one of any amount follows it" {
+  var book = Register { ..sample.as_of(0), checklists: Register.empty().checklists }
+  book.suppliers = [firm([liability(0, 10, 5_000_000), liability(11, 99, 1)])]
+  expect all_items(book, none).is_empty()
+  book.suppliers = [firm([liability(0, 10, 5_000_000), liability(12, 99, 1)])]
+  expect all_items(book, none) == [
+    "- General liability: Expires on Jan 11, 1970, and the next doesn't start until Jan 13, 1970.",
+  ]
+}
+
+fn all_items(book: Register, job: Job?) -> List<Text> {
+  write_all(book, reminders.days_ahead(0, 30), job)
+    .flat_map(letter => letter.body.lines().filter(it => it.starts_with("- ")).map(it => "{it}"))
+}
+
+test "an item names the waivers of the days that were looked at, and no later ones" {
+  waivers = [days(0, 9), days(10, 31), days(32, 60)].map(span => waiver("liability", span))
+  expect items_for(firm([], waivers)) == [
+    "General liability (at least $1,000,000): Nothing is on file. We've waived this for Jan 1 – Jan 10, 1970 and Jan 11 – Feb 1, 1970 only.",
+  ]
+}
+
 test "a policy that's too small today isn't said to be enough until the job starts" {
   book = sample.as_of(0)
   roofer = Supplier { ..firm([liability(0, 99)]), checklists: ["roofing"] }
