@@ -1,7 +1,6 @@
 // Puts a reminder into words.
 import ./clearance { Job }
 import ./gaps { Gap }
-import ./joining
 import ./money
 import ./needs { is_as_strict }
 import ./register { Register }
@@ -59,14 +58,20 @@ pub fn write(reminder: Reminder, book: Register, job: Job?, today: Day) -> Lette
   ]
 
   // Each line is in its list's paragraph, and so in the body.
-  proof joining.keeps_each_part(for_job, "\n")
-  proof joining.keeps_each_part(routine, "\n")
+  proof joining_keeps_each(for_job, "\n")
+  proof joining_keeps_each(routine, "\n")
 
   Letter {
     supplier,
     subject: "Paperwork needed from {supplier.name}",
     body: paragraphs.join("\n\n"),
     item_count: for_job.size + routine.size,
+  }
+}
+
+proof fn joining_keeps_each(texts: [Text], separator: Str) {
+  claim every text in texts { texts.join(separator).contains(text) } by {
+    prove appears_at(text, text, 0)
   }
 }
 
