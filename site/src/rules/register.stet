@@ -2,6 +2,7 @@
 import json { Json }
 import ./money { Amount }
 import ./needs { Checklist, Id, Requirement, Scope }
+import ./outcomes { has_details, is_outcome, lacks_checklist, lacks_requirement }
 import ./suppliers { Document, Supplier, Waiver }
 
 pub data Register {
@@ -56,6 +57,9 @@ pub data Outdated {}
 
 // Returns the register as it is after the change.
 pub fn Register.after(self, change: Change) -> Register {
+  // A change does what it says, and leaves alone all that it doesn't name.
+  claim if succeeds { is_outcome(self, change, result) }
+
   var next = self
   next.apply(change)
   if not next.is_consistent() { fail Outdated {} }
@@ -95,6 +99,8 @@ fn Register.on_file(self, id: Str) -> edit Supplier fails Outdated {
 
 // The paperwork on file is kept, since it may have changed while the form was open.
 fn Register.put_details(edit self, take supplier: Supplier) {
+  claim has_details(old self, old supplier, self)
+
   if @suppliers.first_where(it => it.id == supplier.id) is some(saved) {
     (supplier.documents, supplier.waivers) = (saved.documents, saved.waivers)
   }
@@ -103,6 +109,8 @@ fn Register.put_details(edit self, take supplier: Supplier) {
 }
 
 fn Register.remove_requirement(edit self, id: Str) {
+  claim lacks_requirement(old self, id, self)
+
   @requirements.retain(it => it.id != id)
   for edit checklist in @checklists { checklist.needs.retain(it => it.requirement != id) }
   for edit supplier in @suppliers {
@@ -112,6 +120,8 @@ fn Register.remove_requirement(edit self, id: Str) {
 }
 
 fn Register.remove_checklist(edit self, id: Str) {
+  claim lacks_checklist(old self, id, self)
+
   @checklists.retain(it => it.id != id)
   for edit supplier in @suppliers { supplier.checklists.retain(it => it != id) }
 }
