@@ -21,6 +21,8 @@ pub fn Register.empty() -> Register {
 
 // Reads what was saved or backed up. Returns none if it's damaged or contradicts itself.
 pub fn Register.parse(text: Str) -> Register? {
+  claim if result is some(book) { names_nothing_deleted(book) }
+
   found = try json.try_decode<Register>(text)
   if found.is_consistent() { found } else { none }
 }
@@ -59,6 +61,7 @@ pub data Outdated {}
 pub fn Register.after(self, change: Change) -> Register {
   // A change does what it says, and leaves alone all that it doesn't name.
   claim if succeeds { is_outcome(self, change, result) }
+  claim if succeeds { names_nothing_deleted(result) }
 
   var next = self
   next.apply(change)
@@ -126,8 +129,26 @@ fn Register.remove_checklist(edit self, id: Str) {
   for edit supplier in @suppliers { supplier.checklists.retain(it => it != id) }
 }
 
+spec fn names_nothing_deleted(book: Register) -> Bool {
+  needs_exist = every checklist in book.checklists {
+    every need in checklist.needs { has_requirement(book, need.requirement) }
+  }
+
+  needs_exist and every supplier in book.suppliers {
+    supplier.documents.all(it => has_requirement(book, it.requirement))
+      and supplier.waivers.all(it => has_requirement(book, it.requirement))
+      and every id in supplier.checklists { book.checklists.any(it => it.id == id) }
+  }
+}
+
+spec fn has_requirement(book: Register, id: Str) -> Bool {
+  book.requirements.any(it => it.id == id)
+}
+
 // Whether ids are unique, whatever is named exists, and no certificate has an amount.
 pub fn Register.is_consistent(self) -> Bool {
+  claim if result { names_nothing_deleted(self) }
+
   are_ids(@requirements.map(it => it.id))
     and are_ids(@checklists.map(it => it.id))
     and are_ids(@suppliers.map(it => it.id))

@@ -1,5 +1,7 @@
-import ./fixtures { days, document }
+import ./fixtures { Few, Level, Sort, days, document, waiver }
+import ./needs { Need }
 import ./sample
+import ./spans
 
 fn office() -> Register { sample.as_of(20_000) }
 
@@ -43,4 +45,103 @@ test "a change that names something deleted is refused" {
   change = Change.put_document("summit", document("food", days(1, 2)))
   expect office().after(:remove_supplier("summit")).after(change) fails Outdated {}
   expect office().after(:remove_requirement("food")).after(change) fails Outdated {}
+}
+
+test "a backup with a repeated or blank id isn't read, wherever the id is" {
+  var book = office()
+  match each(0..=7) {
+    0 => book.requirements.push(book.requirements[0])
+    1 => book.checklists.push(book.checklists[1])
+    2 => book.checklists[0].needs.push(book.checklists[0].needs[0])
+    3 => book.suppliers[2].checklists.push("lab")
+    4 => book.suppliers[2].documents.push(book.suppliers[2].documents[0])
+    5 => book.suppliers[2].waivers.push(book.suppliers[2].waivers[0])
+    6 => book.suppliers.push(book.suppliers[0])
+    else => book.suppliers[2].id = ""
+  }
+
+  expect Register.parse(json.encode(book)) is none
+}
+
+// With two of each record, a step often names one that an earlier step put or removed.
+type Slot = one | other
+
+type Step =
+  | put_requirement(Sort)
+  | put_checklist(Slot, Sort)
+  | put_details(supplier: Slot, checklist: Slot)
+  | put_document(Slot, Sort, Few, Level)
+  | put_waiver(Slot, Sort, Few)
+  | remove_requirement(Sort)
+  | remove_checklist(Slot)
+  | remove_supplier(Slot)
+  | remove_document(Slot, Sort, Few)
+  | remove_waiver(Slot, Sort, Few)
+
+// The claims say what a change does if it's accepted. This says when it is.
+test "a change is refused just when it doesn't fit, and the register always reads back" (
+  steps: List<Step>,
+) {
+  opening: List<Step> = [
+    :put_requirement(:liability),
+    :put_requirement(:license),
+    :put_checklist(:one, :liability),
+    :put_details(:one, :one),
+  ]
+
+  var book = Register.empty()
+  for step in opening + steps {
+    (change, fits) = plan(step, book)
+    if fits { book = book.after(change) } else { expect book.after(change) fails Outdated {} }
+    expect Register.parse(json.encode(book)) == book
+  }
+}
+
+// Returns the step's change, and whether the register should accept it.
+fn plan(step: Step, book: Register) -> (Change, Bool) {
+  sorts = book.requirements.map(it => it.id)
+  firms = book.suppliers.map(it => it.id)
+  match step {
+    :put_requirement(sort) => {
+      kind: needs.Kind = if sort == :liability { :insurance } else { :certificate }
+      (:put_requirement(Requirement { id: sort.name, name: sort.name, kind }), true)
+    }
+    :put_checklist(slot, sort) => {
+      site = Checklist {
+        id: slot.name,
+        scope: :site,
+        name: slot.name,
+        needs: [Need { requirement: sort.name }],
+      }
+
+      (:put_checklist(site), sorts.has(sort.name))
+    }
+    :put_details(slot, site) => {
+      typed = Supplier { id: slot.name, name: slot.name, checklists: [site.name] }
+      (:put_details(typed), book.checklists.any(it => it.id == site.name))
+    }
+    :put_document(owner, sort, day, amount) => (
+      :put_document(owner.name, document(sort.name, days(day, 20), amount)),
+      firms.has(owner.name) and sorts.has(sort.name) and (sort == :liability or amount == 0),
+    )
+    :put_waiver(owner, sort, day) => (
+      :put_waiver(owner.name, waiver(sort.name, days(day, 20))),
+      firms.has(owner.name) and sorts.has(sort.name),
+    )
+    :remove_requirement(sort) => (:remove_requirement(sort.name), true)
+    :remove_checklist(slot) => (:remove_checklist(slot.name), true)
+    :remove_supplier(slot) => (:remove_supplier(slot.name), true)
+    :remove_document(owner, sort, day) =>
+      (:remove_document(owner.name, "{sort.name}-{day}"), firms.has(owner.name))
+    :remove_waiver(owner, sort, day) =>
+      (:remove_waiver(owner.name, "{sort.name}-{day}"), firms.has(owner.name))
+  }
+}
+
+test "any dates, amount and words read back" (span: spans.Span, amount: Amount, words: Text) {
+  for dates in [span, days(-719_528, 2_932_896)] {
+    filed = Document { id: "new", requirement: "liability", span: dates, amount, reference: words }
+    book = office().after(:put_document("summit", filed))
+    expect Register.parse(json.encode(book)) == book
+  }
 }
