@@ -1,6 +1,13 @@
 // Ways to read the page back. In a test today is March 1, 2027, so the job that's first proposed
 // runs from March 15 to 26.
-import test_tabs { BrowserTab, css }
+import test_tabs { BrowserTab, css, open_tab }
+
+// Until it's saved, the sample's dates count from the day on which each tab is opened.
+pub fn keep_sample() {
+  tab = open_tab("/")
+  tab.click("Keep this one")
+  tab.close()
+}
 
 // The names under Cleared, Waived and Blocked.
 pub fn board(tab: BrowserTab) -> List<Text> {

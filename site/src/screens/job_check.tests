@@ -87,3 +87,14 @@ test "the bars show each handover, waiver and gap at its true length" {
   expect bar(tab, "Copper & Slate", "Workers' comp")[1]
     == "blocked 3; Mar 18 – Mar 20, 2027: no document"
 }
+
+test "a gap has a waiver's color, and no Waive button, just on the days that are waived" {
+  tab = open_tab("/")
+  tab.type("Job ends", "2027-04-11")
+  card = "article[aria-label='Ironwood Contractors']"
+  (waived, blocked) = ("{card} .gap[data-verdict=waived]", "{card} .gap[data-verdict=blocked]")
+  expect tab.texts(css("{waived} .when")) == ["Mar 22 – Apr 10, 2027 · 20 days"]
+  expect tab.texts(css("{waived} button")) == ["Add document"]
+  expect tab.texts(css("{blocked} .when")) == ["Apr 11, 2027 · 1 day"]
+  expect tab.texts(css("{blocked} button")) == ["Add document", "Waive"]
+}

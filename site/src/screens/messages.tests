@@ -1,4 +1,5 @@
 import test_tabs { BrowserTab, css, open_tab, role, wait }
+import ../page_helpers { keep_sample }
 
 with test_tabs
 
@@ -192,4 +193,19 @@ test "if the browser refuses to save, unticking still takes the job out, and sta
   tab.click(role(:checkbox))
   expect tab.has_text(role(:alert), "Your changes couldn't be saved on this device.")
   expect_no_job(tab)
+}
+
+test "drafts that are left open overnight move on to the new day" {
+  keep_sample()
+
+  // Copper & Slate's policy ends on March 17, and Northgate's license 33 days after that.
+  wait(24h * 16)
+  tab = open_tab("/messages")
+  expect items_for(tab, "Copper & Slate")[0].contains("Expires on Mar 17, 2027")
+  wait(24h)
+  expect items_for(tab, "Copper & Slate")[0].contains("Expired on Mar 17, 2027")
+  wait(24h)
+  expect not recipients(tab).contains("Northgate")
+  wait(24h)
+  expect items_for(tab, "Northgate Exteriors") == ["Roofing license: Expires on Apr 19, 2027."]
 }

@@ -1,5 +1,5 @@
-import test_tabs { css, open_tab, role }
-import ../page_helpers { board, cells, problem }
+import test_tabs { css, open_tab, role, wait }
+import ../page_helpers { board, cells, keep_sample, problem }
 
 with test_tabs
 
@@ -69,4 +69,27 @@ test "the list looks as far ahead as the messages do" {
   tab.type("Expiring within", "90 days")
   tab.click("Suppliers")
   expect tab.texts(css(".stats dd")) == ["1", "1", "4", "2"]
+}
+
+test "a supplier's state and its color follow the last days of its document and its waiver" {
+  keep_sample()
+
+  // Ironwood's training ends on March 21, and is waived until April 10.
+  expect ironwood_after(20) == ("Expiring soon", "primary")
+  expect ironwood_after(1) == ("On a waiver", "warning")
+  expect ironwood_after(19) == ("On a waiver", "warning")
+  expect ironwood_after(1) == ("Incomplete", "danger")
+}
+
+// No tab is open while the days pass, since one would wake every minute.
+fn ironwood_after(days: Int) -> (Text, Text) {
+  wait(24h * days)
+  tab = open_tab("/suppliers")
+  expect cells(tab, "main", 1)[2] == "Ironwood Contractors"
+  colors = ["danger", "warning", "primary", "success"].filter(
+    it => tab.count(css("tbody tr:nth-child(3) .badge.{it}")) > 0
+  )
+  state = (cells(tab, "main", 4)[2], colors.join(" "))
+  tab.close()
+  state
 }
