@@ -28,6 +28,8 @@ pub fn Register.parse(text: Str) -> Register? {
 }
 
 pub fn Register.requirement(self, id: Str) -> read Requirement {
+  claim result.id == id and @requirements.has(result)
+
   @requirements.first_where(it => it.id == id) else panic("a consistent register has it")
 }
 
