@@ -66,32 +66,67 @@ SPEC.md leaves these open, so they're choices that the owner may want to change:
 
 ## What's proved
 
-These hold for every input to the functions in site/src/rules.
+These hold for every input to the functions in site/src/rules, whenever they return. They aren't
+proved never to panic, and nothing is proved of the screens.
 
-- **Verdicts** (clearance.stet). A supplier is cleared exactly when each need of every job, of the
-  work and of the site has a large enough document on each day. It's blocked exactly when some need
-  has a day with neither that nor a waiver of that requirement. Just the suppliers that do the work
-  get a verdict, one each.
-- **Combining** (needs.stet) gives one need for each requirement, and drops, weakens and invents none.
-- **Timelines** (coverage.stet). The stretches behind a bar cover its days and no others, each with
-  the right verdict.
-- **Gaps** (gaps.stet). Every uncovered day is in a gap, and no covered day is.
-- **Reminders** (reminders.stet). The gaps gathered for a supplier's message leave out no uncovered
-  day, in the days ahead for its usual needs or in the proposed job, and include no covered day.
+- **Verdicts** (clearance.stet, rules 1 and 3). A supplier is cleared exactly when each need of every
+  job, of the work and of the site has a large enough document on each day. It's blocked exactly when
+  some need has a day with neither that nor a waiver of that requirement. Just the suppliers that do
+  the work get a verdict, one each.
+- **Combining** (needs.stet, rule 2) gives one need for each requirement, and drops, weakens and
+  invents none.
+- **Timelines** (coverage.stet, clearance.stet). A supplier has one timeline for each of the job's
+  needs, in their order. Its stretches run in order from the first day to the last, with no hole or
+  overlap. On each of its days, a stretch has the right verdict and names the largest document in
+  force. It names a waiver just when it's waived, and that waiver covers it.
+- **Gaps** (gaps.stet). Every uncovered day of those asked about is in a gap, and no other day is.
+  - A gap is marked as waived just when a waiver of that requirement covers all of its days, and it
+    names such a waiver. No day of any other gap is excused.
+  - Its cause is true of the supplier's documents of that sort. If it says that there are none, there
+    are none. An amount that's too low is the most that's in force on each of its days. Otherwise it
+    gives the nearest end before the gap and the nearest start after it, of those that there are.
+- **Reminders** (reminders.stet). The gaps gathered for a supplier leave out no uncovered day: in the
+  days ahead, for its usual needs and the sorts of paperwork that it holds today, and in the proposed
+  job. They're for nothing else, and with no job, none is a job's. The days ahead reach just far
+  enough to catch a document that ends on the notice's last day.
+- **Messages** (letters.stet, rule 5). Each supplier with such a gap gets exactly one message, and no
+  other supplier gets one. Its text has an item with each gap's paperwork, needed amount and cause.
+  The one exception is a routine gap for which the job has one with the same paperwork and cause, and
+  at least that amount. Every item is for a gap, none comes twice in its list, and the count of them
+  is right. The proof doesn't cover the wording of a cause, a date or an amount, what follows the
+  cause in an item, or the text around the two lists.
+- **A supplier's state in the list** (reminders.stet) is *Incomplete* exactly when a usual need has
+  neither a sufficient document nor a waiver today, and *On a waiver* when some lack a document today
+  and all of those are waived. It's *In order* exactly when the supplier routinely owes nothing.
+- **Changes** (register.stet, outcomes.stet). A change that's accepted does what it says, and leaves
+  all else as it was and in its order. New details keep a supplier's paperwork. A deleted requirement
+  takes with it just the needs, documents and waivers that name it. A deleted kind of work or site is
+  taken off each supplier, whose paperwork stays. That a fair change is accepted is only tested.
 - **Harms** (harms.stet). A waiver never makes a supplier cleared. A cleared supplier stays so if it
-  sends more documents. A blocked one stays so if the job is made longer.
+  sends more documents. A blocked one stays so if the job is made longer. Just the cleared have no
+  gap, and just the blocked have one that isn't waived. A supplier that's asked for nothing is
+  cleared for its own work at its usual sites, throughout the days ahead.
+
+## What's checked as it runs
+
+Every change, load and restore is refused if the register would name something that's been deleted,
+have a blank or repeated id, or give a certificate an amount. That this check catches every deleted
+name is proved, and the rest of it is tested. Undo and redo go back to a register that was in use
+before, and don't check it again.
 
 ## What's only tested
 
-- All that the screens draw, and that they pass the right job and dates to the rules.
+- All that the screens draw, including the colors of gaps and states, and that they pass the right
+  job and dates to the rules.
 - That the messages have a job only while it's ticked (rule 4). Two tabs are used at random, and
   compared with a model after each step.
-- The cause that's given for a gap, whether it's marked as waived, and which document or waiver is named.
-- Turning gaps into one message for each supplier: its words, the merging of repeats, how far ahead
-  it looks, and the expiry of documents that nothing asks for.
-- Each supplier's state in the list, the forms, reading amounts, undo, two tabs at once, and backups.
-
-That the register names nothing that's been deleted is checked at every change, load and restore.
+- A message's words, which heading each list is under, and the dates in "That applies from" and
+  "We've waived this for". Both lists are compared, word for word, with a model that goes through
+  generated papers a day at a time.
+- That a stretch is as long as it can be.
+- That a change is refused only when it doesn't fit, and that what's saved reads back the same.
+- The forms, including that one which is opened and saved loses nothing.
+- Reading amounts, undo, two tabs at once, and backups.
 
 ## The code
 
