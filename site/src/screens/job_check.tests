@@ -71,6 +71,14 @@ test "no verdict is left on show while the dates are blank or backward" {
   expect tab.is_visible("Give the job a first and a last day.") and board(tab) == ["", "", ""]
 }
 
+test "a job that ends on April 31 isn't checked as if it ended on April 3" {
+  tab = open_tab("/")
+  tab.focus("Job ends")
+  for key in "0431".chars { tab.press("{key}") }
+  expect board(tab) == ["", "", ""]
+  expect tab.is_visible("Give the job a first and a last day.")
+}
+
 test "the bars show each handover, waiver and gap at its true length" {
   tab = open_tab("/")
   expect tab.texts(css(".axis span"))[..2] == ["Mar 15", "Mar 26"]
