@@ -1,5 +1,8 @@
+import random
 import test_tabs { css, open_tab }
+import time { Date }
 import ../page_helpers { bar, board, gaps_of }
+import ../rules/spans { Span }
 
 with test_tabs
 
@@ -77,6 +80,33 @@ test "a job that ends on April 31 isn't checked as if it ended on April 3" {
   for key in "0431".chars { tab.press("{key}") }
   expect board(tab) == ["", "", ""]
   expect tab.is_visible("Give the job a first and a last day.")
+}
+
+test "whatever keys are pressed in the dates, verdicts are for the dates on show or there are none" {
+  set_time_limit(120s)
+  var rng = random.new(each(0..6))
+  keys = ["0", "1", "2", "3", "4", "9", "up", "up", "down", "right", "backspace"]
+  tab = open_tab("/")
+  for _ in 0..8 {
+    tab.focus("Site")
+    tab.focus(if rng.below(2) == 0 { "Job starts" } else { "Job ends" })
+    for _ in 0..=rng.below(5) {
+      tab.press(keys[rng.below(keys.size)])
+      match span_of(tab.value("Job starts"), tab.value("Job ends")) {
+        some(days) => {
+          expect tab.texts(css(".axis span"))[..2]
+            == [wording.short_date(days.first), wording.short_date(days.last)]
+        }
+        none => expect board(tab) == ["", "", ""]
+      }
+    }
+  }
+}
+
+// A year that starts with 0 is still being typed.
+fn span_of(first: Str, last: Str) -> Span? {
+  if first.starts_with("0") or last.starts_with("0") { return none }
+  Span.between(try Date.parse(first), try Date.parse(last))
 }
 
 test "the bars show each handover, waiver and gap at its true length" {
