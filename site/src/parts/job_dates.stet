@@ -1,13 +1,17 @@
 // The fields for the proposed job's dates.
+import time { Date }
 import ../proposal
 
 pub view JobDates() {
-  <label>
-    "Job starts" <input type="date" value={proposal.first} on.input={proposal.set_first(value)}/>
-  </label>
-  <label>
-    "Job ends" <input type="date" value={proposal.last} on.input={proposal.set_last(value)}/>
-  </label>
+  <DateField label="Job starts" start={proposal.first} on.enter={proposal.set_first(value)}/>
+  <DateField label="Job ends" start={proposal.last} on.enter={proposal.set_last(value)}/>
+}
+
+// A handler's `value` skips an entry such as April 31, whereas a tied var turns to none.
+view DateField(label: Str, start: Date?, on.enter: Date?) {
+  var date = start
+
+  <label>{label} <input type="date" value={edit @date} on.input={on.enter(@date)}/></label>
 }
 
 // Stands in for the results while the dates don't make a span.
