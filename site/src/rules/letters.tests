@@ -99,6 +99,20 @@ test "a policy that's too small today isn't said to be enough until the job star
     == ["- General liability: Covers $1,000,000, but $5,000,000 is needed."]
 }
 
+test "a job that needs more doesn't hide the usual amount, or take its date" {
+  roofer = Supplier {
+    ..firm([liability(0, 4, 2_000_000), liability(5, 400)]),
+    checklists: ["roofing"],
+  }
+
+  book = Register { ..sample.as_of(0), suppliers: [roofer] }
+  job = Job { work: "roofing", site: "lab", span: days(160, 165) }
+  expect all_items(book, job).filter(it => it.contains("liability")) == [
+    "- General liability: Covers $1,000,000, but $5,000,000 is needed. That applies from Jun 10, 1970.",
+    "- General liability: Covers $1,000,000, but $2,000,000 is needed. That applies from Jan 6, 1970.",
+  ]
+}
+
 test "with a job or without, a letter has an item for each routine gap" (
   papers: List<Paper>,
   usual: Level,
