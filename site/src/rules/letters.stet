@@ -93,6 +93,11 @@ fn itemize(reminder: Reminder, book: Register, today: Day) -> Items {
     is_under_job(gap, reminder) or result.routine.any(line => asks(line, gap, book, today))
   }
 
+  // Whatever the job, a supplier is told of all that it routinely owes, at the routine amount.
+  claim every gap in reminder.routine {
+    (result.for_job + result.routine).any(line => asks(line, gap, book, today))
+  }
+
   // No line is made up, or comes twice in its list.
   claim every line in result.for_job { reminder.for_job.any(gap => asks(line, gap, book, today)) }
   claim every line in result.routine {
