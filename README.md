@@ -42,7 +42,7 @@ the same record, the later save wins.
      screens. Each tab has its own, and in a newly opened tab the box is unticked. A tab that the
      browser duplicates or restores starts with the job and the choice that the original had.
 5. Ticked or not, each message lists all that the supplier routinely owes. If the job has the same
-   gap, it's listed once, under the job, unless the routine amount is the higher.
+   gap for the same amount, it's listed once, under the job. Two amounts are two items.
 
 SPEC.md leaves these open, so they're choices that the owner may want to change:
 
@@ -91,10 +91,9 @@ proved never to panic, and nothing is proved of the screens.
   enough to catch a document that ends on the notice's last day.
 - **Messages** (letters.stet, rule 5). Each supplier with such a gap gets exactly one message, and no
   other supplier gets one. Its text has an item with each gap's paperwork, needed amount and cause.
-  The one exception is a routine gap for which the job has one with the same paperwork and cause, and
-  at least that amount. Every item is for a gap, none comes twice in its list, and the count of them
-  is right. The proof doesn't cover the wording of a cause, a date or an amount, what follows the
-  cause in an item, or the text around the two lists.
+  Every item is for a gap, none comes twice in its list, and the count of them is right. The proof
+  doesn't cover the wording of a cause, a date or an amount, what follows the cause in an item, or
+  the text around the two lists.
 - **A supplier's state in the list** (reminders.stet) is *Incomplete* exactly when a usual need has
   neither a sufficient document nor a waiver today, and *On a waiver* when some lack a document today
   and all of those are waived. It's *In order* exactly when the supplier routinely owes nothing.

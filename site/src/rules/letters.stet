@@ -2,7 +2,6 @@
 import ./clearance { Job }
 import ./gaps { Gap }
 import ./money
-import ./needs { is_as_strict }
 import ./register { Register }
 import ./reminders { Reminder, owes }
 import ./spans { Day, Span }
@@ -87,7 +86,7 @@ fn job_opening(supplier: Supplier, job: Job, book: Register) -> Text {
 data Items { for_job: List<Text>, routine: List<Text> }
 
 fn itemize(reminder: Reminder, book: Register, today: Day) -> Items {
-  // Merging loses no gap. A routine one only gives way to a job's that asks for at least as much.
+  // Merging loses no gap. A routine one only gives way to a job's that asks for just the same.
   claim every gap in reminder.for_job { result.for_job.any(line => asks(line, gap, book, today)) }
   claim every gap in reminder.routine {
     is_under_job(gap, reminder) or result.routine.any(line => asks(line, gap, book, today))
@@ -108,7 +107,7 @@ fn itemize(reminder: Reminder, book: Register, today: Day) -> Items {
 
   all = reminder.for_job + reminder.routine
   for_job = distinct(reminder.for_job.map(gap => item(gap, all, book, today)))
-  remaining = reminder.routine.filter(gap => not reminder.for_job.any(it => speaks_for(it, gap)))
+  remaining = reminder.routine.filter(gap => not reminder.for_job.any(it => are_alike(it, gap)))
   routine = distinct(remaining.map(gap => item(gap, all, book, today)))
   Items { for_job, routine }
 }
@@ -125,9 +124,7 @@ spec fn asks(line: Str, gap: Gap, book: Register, today: Day) -> Bool {
 }
 
 spec fn is_under_job(gap: Gap, reminder: Reminder) -> Bool {
-  any other in reminder.for_job {
-    other.cause == gap.cause and is_as_strict(other.need, gap.need)
-  }
+  any other in reminder.for_job { other.cause == gap.cause and other.need == gap.need }
 }
 
 spec fn has_no_repeats(texts: [Text]) -> Bool {
@@ -136,19 +133,15 @@ spec fn has_no_repeats(texts: [Text]) -> Bool {
   }
 }
 
-// Asking for a $5M policy and "also" a $2M one would read as a request for two.
-fn speaks_for(gap: Gap, other: Gap) -> Bool {
-  gap.cause == other.cause
-    and gap.need.requirement == other.need.requirement
-    and gap.need.minimum >= other.need.minimum
-}
+// Two amounts are two items, since a firm that turns down a $5M job still owes its usual $2M.
+fn are_alike(gap: Gap, other: Gap) -> Bool { gap.cause == other.cause and gap.need == other.need }
 
 // One cause makes several gaps if a waiver cuts it up. Each of those gets the same words here, so
 // the letter has them once.
 fn item(gap: Gap, all: [Gap], book: Register, today: Day) -> Text {
   claim asks(result, gap, book, today)
 
-  alike = all.filter(it => speaks_for(gap, it))
+  alike = all.filter(it => are_alike(gap, it))
   var text = "- {book.requirement(gap.need.requirement).name}"
   if gap.need.minimum > 0 and gap.cause is not :too_low(_) {
     text.add(" (at least {money.show(gap.need.minimum)})")

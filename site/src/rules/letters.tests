@@ -95,8 +95,10 @@ test "a policy that's too small today isn't said to be enough until the job star
   job = Job { work: "roofing", site: "lab", span: days(14, 25) }
   reminder = reminders.for_one(roofer, book.checklists, reminders.days_ahead(0, 30), job)
   letter = write(reminder, book, job, 0)
-  expect letter.body.lines().filter(it => it.contains("liability"))
-    == ["- General liability: Covers $1,000,000, but $5,000,000 is needed."]
+  expect letter.body.lines().filter(it => it.contains("liability")) == [
+    "- General liability: Covers $1,000,000, but $5,000,000 is needed. That applies from Jan 15, 1970.",
+    "- General liability: Covers $1,000,000, but $2,000,000 is needed.",
+  ]
 }
 
 test "a job that needs more doesn't hide the usual amount, or take its date" {
@@ -153,15 +155,7 @@ test "with a job or without, a letter has an item for each routine gap" (
   for job in [none, some(Job { work: "light", site: "site", span: days(start, start + length) })] {
     reminder = reminders.for_one(supplier, book.checklists, days(4, 16), job)
     lines = write(reminder, book, job, 4).body.lines()
-    for gap in reminder.routine {
-      // An item that asks for more, for the same cause, stands for it.
-      enough = [gap.need.minimum, max(gap.need.minimum, at_site)].map(minimum => Gap {
-        ..gap,
-        need: Need { ..gap.need, minimum },
-      })
-
-      expect lines.any(line => enough.any(it => asks_for(line, it, 4)))
-    }
+    for gap in reminder.routine { expect lines.any(line => asks_for(line, gap, 4)) }
   }
 }
 

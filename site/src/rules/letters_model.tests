@@ -72,8 +72,10 @@ fn compare(papers: [Paper], minimums: Minimums, job_days: Span?) {
   routine = short_days(supplier, if has_license { [usual, license] } else { [usual] }, ahead)
   for_job = job_days.map(span => short_days(supplier, [at_site, license], span)) else []
   job_lines = lines_for(for_job, for_job + routine)
-  routine_lines =
-    lines_for(routine.filter(one => not for_job.any(it => includes(it, one))), for_job + routine)
+  routine_lines = lines_for(
+    routine.filter(one => not for_job.any(it => is_same_item(it, one))),
+    for_job + routine,
+  )
 
   job = job_days.map(span => Job { work: "light", site: "site", span })
   written = letters.write_all(book, reminders.days_ahead(today, notice_days), job)
@@ -135,17 +137,16 @@ fn nearest_dates(terms: [Span], day: Day) -> Text {
   }
 }
 
-// The same thing is wrong on both days, and the first asks for at least as much.
-fn includes(one: ShortDay, other: ShortDay) -> Bool {
-  (one.need.requirement, one.held, one.dates) == (other.need.requirement, other.held, other.dates)
-    and one.need.minimum >= other.need.minimum
+// The same thing is wrong on both days, and the same amount is needed.
+fn is_same_item(one: ShortDay, other: ShortDay) -> Bool {
+  (one.need, one.held, one.dates) == (other.need, other.held, other.dates)
 }
 
 fn lines_for(listed: [ShortDay], all: [ShortDay]) -> List<Text> {
   var lines = List<Text>()
   for at, one in listed {
-    if listed[..at].any(it => includes(it, one)) { continue }
-    lines.push(line_for(one, all.filter(it => includes(one, it))))
+    if listed[..at].any(it => is_same_item(it, one)) { continue }
+    lines.push(line_for(one, all.filter(it => is_same_item(one, it))))
   }
 
   lines

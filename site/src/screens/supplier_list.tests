@@ -39,7 +39,7 @@ test "a new supplier is blocked, and has a message even with no address" {
     and tab.has_text(css(".letter"), "Hello Apex,")
   expect tab.texts(css("[role=tab] .badge"))[0] == "3 items"
   tab.click(role(:checkbox))
-  expect tab.texts(css("[role=tab] .badge"))[0] == "4 items"
+  expect tab.texts(css("[role=tab] .badge"))[0] == "5 items"
 }
 
 test "a usual site adds its needs to a supplier's year" {
