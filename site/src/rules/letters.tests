@@ -82,6 +82,13 @@ fn all_items(book: Register, job: Job?) -> List<Text> {
     .flat_map(letter => letter.body.lines().filter(it => it.starts_with("- ")).map(it => "{it}"))
 }
 
+test "a waiver that's been extended isn't said to end on its first end date" {
+  waivers = [waiver("liability", days(0, 40)), waiver("liability", days(20, 90))]
+  expect items_for(firm([], waivers)) == [
+    "General liability (at least $1,000,000): Nothing is on file. We've waived this for Jan 1 – Feb 10, 1970 and Jan 21 – Apr 1, 1970 only.",
+  ]
+}
+
 test "an item names the waivers of the days that were looked at, and no later ones" {
   waivers = [days(0, 9), days(10, 31), days(32, 60)].map(span => waiver("liability", span))
   expect items_for(firm([], waivers)) == [
