@@ -71,10 +71,11 @@ fn compare(papers: [Paper], minimums: Minimums, job_days: Span?) {
   has_license = supplier.documents.any(it => it.requirement == "license" and is_in(it.span, today))
   routine = short_days(supplier, if has_license { [usual, license] } else { [usual] }, ahead)
   for_job = job_days.map(span => short_days(supplier, [at_site, license], span)) else []
-  job_lines = lines_for(for_job, for_job + routine)
+  job_lines = lines_for(for_job, for_job + routine, supplier)
   routine_lines = lines_for(
     routine.filter(one => not for_job.any(it => is_same_item(it, one))),
     for_job + routine,
+    supplier,
   )
 
   job = job_days.map(span => Job { work: "light", site: "site", span })
@@ -96,7 +97,7 @@ fn list_after(opening: Str, body: Str) -> List<Text> {
 
 // A day on which a need isn't met. `held` is the largest amount in force, and `dates` says why
 // there's none.
-data ShortDay { need: Need, day: Day, held: money.Amount?, dates: Text, waived: Span? }
+data ShortDay { need: Need, day: Day, held: money.Amount?, dates: Text, is_waived: Bool }
 
 fn is_in(span: Span, day: Int) -> Bool { span.first <= day <= span.last }
 
@@ -109,8 +110,8 @@ fn short_days(supplier: Supplier, needed: [Need], span: Span) -> List<ShortDay> 
       held = sent.filter(it => is_in(it.span, day)).map(it => it.amount).max()
       if held is some(amount) and amount >= need.minimum { continue }
       dates = if held is none { nearest_dates(sent.map(it => it.span), day) } else { "" }
-      waived = waivers.first_where(it => is_in(it.span, day))?.span
-      found.push(ShortDay { need, day, held, dates, waived })
+      is_waived = waivers.any(it => is_in(it.span, day))
+      found.push(ShortDay { need, day, held, dates, is_waived })
     }
   }
 
@@ -142,36 +143,45 @@ fn is_same_item(one: ShortDay, other: ShortDay) -> Bool {
   (one.need, one.held, one.dates) == (other.need, other.held, other.dates)
 }
 
-fn lines_for(listed: [ShortDay], all: [ShortDay]) -> List<Text> {
+fn lines_for(listed: [ShortDay], all: [ShortDay], supplier: Supplier) -> List<Text> {
   var lines = List<Text>()
   for at, one in listed {
     if listed[..at].any(it => is_same_item(it, one)) { continue }
-    lines.push(line_for(one, all.filter(it => is_same_item(one, it))))
+    lines.push(line_for(one, all.filter(it => is_same_item(one, it)), supplier))
   }
 
   lines
 }
 
-fn line_for(one: ShortDay, included: [ShortDay]) -> Text {
+fn line_for(one: ShortDay, included: [ShortDay], supplier: Supplier) -> Text {
   needed = money.show(one.need.minimum)
+  from = included.map(it => it.day).sorted()[0]
   var line = "- {one.need.requirement}"
   if one.held is some(amount) {
     line.add(": Covers {money.show(amount)}, but {needed} is needed.")
-    from = included.map(it => it.day).sorted()[0]
     if from > today { line.add(" That applies from {wording.date(from)}.") }
   } else {
     if one.need.minimum > 0 { line.add(" (at least {needed})") }
     line.add(": {one.dates}")
   }
 
-  var waived = List<Text>()
-  for span in included.filter_map(it => it.waived) {
-    if not waived.has(wording.dates(span)) { waived.push(wording.dates(span)) }
-  }
-
-  if not waived.is_empty() {
+  if included.any(it => it.is_waived) {
+    waived = waivers_from(min(from, today), supplier, one.need)
     line.add(" We've waived this for {waived.join(" and ")} only.")
   }
 
   line
+}
+
+// "Only" is true if every day from here on that's excused has its waiver named.
+fn waivers_from(first: Day, supplier: Supplier, need: Need) -> List<Text> {
+  var terms = List<Span>()
+  for day in first..=24 {
+    for waiver in supplier.waivers {
+      excuses = waiver.requirement == need.requirement and is_in(waiver.span, day)
+      if excuses and not terms.has(waiver.span) { terms.push(waiver.span) }
+    }
+  }
+
+  terms.sorted_by(it => (it.first, it.last)).map(it => wording.dates(it))
 }
