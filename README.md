@@ -60,8 +60,8 @@ SPEC.md leaves these open, so they're choices that the owner may want to change:
   it at once or runs on beside it. So nothing is said of a $5,000,000 policy that ends in 10 days,
   over a $1,000,000 one that runs on and meets the usual needs, unless a ticked job needs the
   larger amount after that.
-- A message names only the waivers that excuse the days it looks at. "We've waived this for … only"
-  leaves out a further waiver that starts after those days.
+- An item says "We've waived this for … only" if a day of its gap is excused. It then names each
+  waiver of that requirement, apart from those that ended before both today and the gap.
 - Amounts are in whole dollars, and "today" is the date on the reader's device.
 
 ## What's proved

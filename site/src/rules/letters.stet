@@ -105,10 +105,9 @@ fn itemize(reminder: Reminder, book: Register, today: Day) -> Items {
 
   claim has_no_repeats(result.for_job) and has_no_repeats(result.routine)
 
-  all = reminder.for_job + reminder.routine
-  for_job = distinct(reminder.for_job.map(gap => item(gap, all, book, today)))
+  for_job = distinct(reminder.for_job.map(gap => item(gap, reminder, book, today)))
   remaining = reminder.routine.filter(gap => not reminder.for_job.any(it => are_alike(it, gap)))
-  routine = distinct(remaining.map(gap => item(gap, all, book, today)))
+  routine = distinct(remaining.map(gap => item(gap, reminder, book, today)))
   Items { for_job, routine }
 }
 
@@ -138,28 +137,37 @@ fn are_alike(gap: Gap, other: Gap) -> Bool { gap.cause == other.cause and gap.ne
 
 // One cause makes several gaps if a waiver cuts it up. Each of those gets the same words here, so
 // the letter has them once.
-fn item(gap: Gap, all: [Gap], book: Register, today: Day) -> Text {
+fn item(gap: Gap, reminder: Reminder, book: Register, today: Day) -> Text {
   claim asks(result, gap, book, today)
 
-  alike = all.filter(it => are_alike(gap, it))
+  alike = (reminder.for_job + reminder.routine).filter(it => are_alike(gap, it))
+  from = alike.map(it => it.span.first).min() else panic("the gap is one of the reminder's")
   var text = "- {book.requirement(gap.need.requirement).name}"
   if gap.need.minimum > 0 and gap.cause is not :too_low(_) {
     text.add(" (at least {money.show(gap.need.minimum)})")
   }
 
   text.add(": {wording.cause(gap, today)}")
-  if gap.cause is :too_low(_)
-      and alike.map(it => it.span.first).min() is some(from)
-      and from > today {
+  if gap.cause is :too_low(_) and from > today {
     text.add(" That applies from {wording.date(from)}.")
   }
 
-  waived = distinct(alike.filter_map(it => it.waiver).map(it => wording.dates(it.span)))
-  if not waived.is_empty() {
+  if alike.any(it => it.waiver is not none) {
+    waived = waived_dates(reminder.supplier, gap.need.requirement, min(from, today))
     text.add(" We've waived this for {waived.join(" and ")} only.")
   }
 
   text
+}
+
+// The letter says "only", so this has each waiver that isn't over, even if no gap relies on it yet.
+fn waived_dates(supplier: Supplier, requirement: Str, since: Day) -> List<Text> {
+  distinct(
+    supplier.waivers
+      .filter(it => it.requirement == requirement and it.span.last >= since)
+      .sorted_by(it => (it.span.first, it.span.last))
+      .map(it => wording.dates(it.span))
+  )
 }
 
 fn distinct(texts: [Text]) -> List<Text> {

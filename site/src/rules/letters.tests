@@ -89,10 +89,11 @@ test "a waiver that's been extended isn't said to end on its first end date" {
   ]
 }
 
-test "an item names the waivers of the days that were looked at, and no later ones" {
-  waivers = [days(0, 9), days(10, 31), days(32, 60)].map(span => waiver("liability", span))
+test "an item names the later waivers too, in order, but not one that's over" {
+  waivers =
+    [days(32, 60), days(0, 9), days(10, 31), days(-9, -1)].map(span => waiver("liability", span))
   expect items_for(firm([], waivers)) == [
-    "General liability (at least $1,000,000): Nothing is on file. We've waived this for Jan 1 – Jan 10, 1970 and Jan 11 – Feb 1, 1970 only.",
+    "General liability (at least $1,000,000): Nothing is on file. We've waived this for Jan 1 – Jan 10, 1970 and Jan 11 – Feb 1, 1970 and Feb 2 – Mar 2, 1970 only.",
   ]
 }
 
