@@ -1,4 +1,4 @@
-import test_tabs { BrowserTab, open_tab }
+import test_tabs { BrowserTab, open_tab, role }
 import ./page_helpers { board }
 
 with test_tabs
@@ -34,4 +34,26 @@ test "two tabs with forms open at once both save, and neither can undo the other
   other.click("Save")
   expect board(one)[2] == "" and board(other)[2] == ""
   expect one.is_disabled("Undo the last change") and not one.is_visible("Undo")
+}
+
+test "renaming a site doesn't drop a need that another tab gave it meanwhile" {
+  (one, other) = (open_tab("/requirements"), open_tab("/requirements"))
+  one.click("Edit Harbor Lab")
+  other.click("Edit Harbor Lab")
+  other.click(role(:checkbox, "Background check"))
+  other.click("Save")
+  one.type("Name", "Dock Lab")
+  one.click("Save")
+  other.click("Job check")
+  expect board(other)[0] == "Summit Roofing"
+}
+
+test "a form that was left open doesn't bring back a waiver that's been withdrawn" {
+  (one, other) = (open_tab("/suppliers/ironwood"), open_tab("/suppliers/ironwood"))
+  one.click("Edit the waiver of Hazmat training to Apr 10, 2027")
+  other.click("Delete the waiver of Hazmat training to Apr 10, 2027")
+  other.click(role(:button, "Delete"))
+  one.click("Save")
+  other.click("Job check")
+  expect board(other)[2] == "Copper & Slate, Ironwood Contractors"
 }
