@@ -1,5 +1,5 @@
-import test_tabs { BrowserTab, open_tab, role }
-import ./page_helpers { board }
+import test_tabs { BrowserTab, css, open_tab, role }
+import ./page_helpers { Form, board, fill_in, problem, saved_json }
 
 with test_tabs
 
@@ -56,4 +56,29 @@ test "a form that was left open doesn't bring back a waiver that's been withdraw
   one.click("Save")
   other.click("Job check")
   expect board(other)[2] == "Copper & Slate, Ironwood Contractors"
+}
+
+test "of any two forms that are open at once, the later save keeps the earlier one" {
+  (early, late) = (Form.all[each(0..Form.all.size)], Form.all[each(0..Form.all.size)])
+  (one, other) = (fill_in(early, "Early words"), fill_in(late, "Late words"))
+  one.click("Save")
+  refusal = problem(other)
+  expect saved_json(one).contains("Early words")
+  if early == late {
+    expect refusal.contains("another tab") and other.value(late.field) == "Late words"
+  } else {
+    expect refusal == "" and saved_json(one).contains("Late words")
+  }
+}
+
+test "no form brings back a record that another tab has deleted" {
+  form = Form.all[each(0..Form.all.size)]
+  (one, other) = (fill_in(form, "Late words"), open_tab(form.address))
+  other.click(if form == :supplier { "Delete supplier" } else { "Delete {form.record}" })
+  other.click(role(:button, "Delete"))
+  theirs = saved_json(other)
+
+  // A supplier's form goes with its file.
+  if form == :supplier { expect one.count(css("form")) == 0 } else { one.click("Save") }
+  expect saved_json(other) == theirs
 }

@@ -47,3 +47,24 @@ pub fn problem(tab: BrowserTab) -> Text {
 pub fn cells(tab: BrowserTab, within: Str, column: Int) -> List<Text> {
   tab.texts(css("{within} tbody tr > :nth-child({column})"))
 }
+
+// Each of the page's forms: where it is, the sample's record to open it for, and one of its fields.
+pub table Form | address: Str | record: Str | field: Str {
+  requirement | "/requirements" | "Hazmat training" | "Name"
+  checklist | "/requirements" | "Harbor Lab" | "Name"
+  supplier | "/suppliers/ironwood" | "details" | "Contact person"
+  document | "/suppliers/ironwood" | "Hazmat training to Mar 21, 2027" | "Policy or certificate number"
+  waiver | "/suppliers/ironwood" | "the waiver of Hazmat training to Apr 10, 2027" | "Reason"
+}
+
+// Opens the form in a new tab, and types in it without saving.
+pub fn fill_in(form: Form, text: Str) -> BrowserTab {
+  tab = open_tab(form.address)
+  tab.click("Edit {form.record}")
+  tab.type(form.field, text)
+  tab
+}
+
+pub fn saved_json(tab: BrowserTab) -> Text {
+  tab.stored(:unsent, "register") else panic("the register isn't saved")
+}
