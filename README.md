@@ -22,8 +22,8 @@ A first visit shows a sample. Choose **Start your own** to empty it.
   it, or open it in your mail program. The page sends nothing itself.
 
 The register is kept in this browser alone, so download a backup from the **⋯** menu now and then.
-The last 50 changes can be undone, until you reload or another tab makes a change. If two tabs edit
-the same record, the later save wins.
+The last 50 changes can be undone, until you reload or another tab makes a change. A form isn't
+saved if another tab has changed or deleted its record since it was opened.
 
 ## The rules
 

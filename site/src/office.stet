@@ -31,9 +31,14 @@ pub live is_unreadable = @saved.is_unreadable
 
 pub fn saved_text() -> Text { Storage.get(:unsent, storage_key) else "" }
 
-// Makes the change, and shows `news` with a button that undoes it.
-pub fn make(change: Change, news: Str) {
+// Another tab has changed the same record first.
+pub data Overtaken {}
+
+// Makes the change, and shows `news` with a button that undoes it. A form passes the register that
+// it was opened on as `seen`.
+pub fn make(change: Change, news: Str, seen: Register? = none) {
   before = @saved.change(newest => {
+    if seen is some(opened) and newest.has_changed_since(opened, change) { fail Overtaken {} }
     next = newest.after(change)
     replace(edit newest, next)
   })

@@ -49,12 +49,12 @@ pub fn cells(tab: BrowserTab, within: Str, column: Int) -> List<Text> {
 }
 
 // Each of the page's forms: where it is, the sample's record to open it for, and one of its fields.
-pub table Form | address: Str | record: Str | field: Str {
-  requirement | "/requirements" | "Hazmat training" | "Name"
-  checklist | "/requirements" | "Harbor Lab" | "Name"
-  supplier | "/suppliers/ironwood" | "details" | "Contact person"
-  document | "/suppliers/ironwood" | "Hazmat training to Mar 21, 2027" | "Policy or certificate number"
-  waiver | "/suppliers/ironwood" | "the waiver of Hazmat training to Apr 10, 2027" | "Reason"
+pub table Form | address: Str          | record: Str                                     | field: Str {
+  requirement  | "/requirements"       | "Hazmat training"                               | "Name"
+  checklist    | "/requirements"       | "Harbor Lab"                                    | "Name"
+  supplier     | "/suppliers/ironwood" | "details"                                       | "Contact person"
+  document     | "/suppliers/ironwood" | "Hazmat training to Mar 21, 2027"               | "Policy or certificate number"
+  waiver       | "/suppliers/ironwood" | "the waiver of Hazmat training to Apr 10, 2027" | "Reason"
 }
 
 // Opens the form in a new tab, and types in it without saving.

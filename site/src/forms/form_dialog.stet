@@ -1,12 +1,15 @@
 // The frame of every form. A click outside it does nothing, so a slip can't lose what's typed.
 import widgets/dialog
-import ../office
+import ../office { Overtaken }
 import ../rules/drafts { Mistake }
-import ../rules/register { Change }
+import ../rules/register { Change, Outdated, Register }
 
-pub view FormDialog(title: Str, problem: Str?, children: view(), on.save, on.close) {
+// `on.save` is given the register as it was when the form opened.
+pub view FormDialog(title: Str, problem: Str?, children: view(), on.save: Register, on.close) {
+  var seen = office.book
+
   <dialog.AlertDialog aria-label={title} on.close={on.close()}>
-    <form on.submit={on.save()}>
+    <form on.submit={on.save(@seen)}>
       <h2>{title}</h2>
       children()
       if problem is some(message) { <p class="alert danger" role="alert">{message}</p> }
@@ -19,10 +22,15 @@ pub view FormDialog(title: Str, problem: Str?, children: view(), on.save, on.clo
 }
 
 // Makes the change that a form describes. Returns what's wrong, or none if it was made.
-pub fn submit(news: Str, read_form: fn() -> Change fails Mistake) -> Text? {
+pub fn submit(news: Str, seen: Register, read_form: fn() -> Change fails Mistake) -> Text? {
   change = read_form() catch mistake { return mistake.message }
-  office.make(change, news) catch _ {
-    return "This can't be saved, because something that it names was deleted in another tab."
+  office.make(change, news, seen) catch refusal {
+    reason = match refusal {
+      Outdated(_) => "something that it names was deleted in another tab."
+      Overtaken(_) => "another tab has changed or deleted it. Cancel to see how it stands now."
+    }
+
+    return "This can't be saved, because {reason}"
   }
 
   none

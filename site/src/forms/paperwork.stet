@@ -5,6 +5,7 @@ import time { Date }
 import ../office
 import ../rules/drafts { DocumentDraft, WaiverDraft }
 import ../rules/needs { Id }
+import ../rules/register { Register }
 import ../rules/spans { Span }
 import ../rules/suppliers { Document, Supplier, Waiver }
 import ./form_dialog { FormDialog, submit }
@@ -45,16 +46,19 @@ view DocumentForm(supplier: Supplier, start: DocumentDraft) {
   live is_insurance =
     office.book.requirements.any(it => it.id == @draft.requirement and it.kind == :insurance)
 
-  fn save() {
-    @problem =
-      submit("Saved the document.", () => :put_document(supplier.id, @draft.finish(office.book)))
+  fn save(seen: Register) {
+    @problem = submit(
+      "Saved the document.",
+      seen,
+      () => :put_document(supplier.id, @draft.finish(office.book)),
+    )
     if @problem is none { @open = none }
   }
 
   <FormDialog
     title="Document from {supplier.name}"
     problem={@problem}
-    on.save={save()}
+    on.save={save(value)}
     on.close={@open = none}
   >
     <RequirementField chosen={edit @draft.requirement}/>
@@ -74,16 +78,16 @@ view WaiverForm(supplier: Supplier, start: WaiverDraft) {
   var draft = start
   var problem: Text? = none
 
-  fn save() {
+  fn save(seen: Register) {
     @problem =
-      submit("Saved the waiver.", () => :put_waiver(supplier.id, @draft.finish(office.book)))
+      submit("Saved the waiver.", seen, () => :put_waiver(supplier.id, @draft.finish(office.book)))
     if @problem is none { @open = none }
   }
 
   <FormDialog
     title="Waiver for {supplier.name}"
     problem={@problem}
-    on.save={save()}
+    on.save={save(value)}
     on.close={@open = none}
   >
     <p class="muted">"It excuses this one requirement, on these dates only, for any job."</p>

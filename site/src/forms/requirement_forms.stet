@@ -2,6 +2,7 @@
 import ../office
 import ../rules/drafts { ChecklistDraft }
 import ../rules/needs { Checklist, Kind, Requirement }
+import ../rules/register { Register }
 import ./form_dialog { FormDialog, submit }
 
 pub view RequirementForm(start: Requirement, on.close) {
@@ -9,9 +10,10 @@ pub view RequirementForm(start: Requirement, on.close) {
   var problem: Text? = none
   live is_new = start.name == ""
 
-  fn save() {
+  fn save(seen: Register) {
     @problem = submit(
       "Saved {@draft.name.trim()}.",
+      seen,
       () => :put_requirement(drafts.finish_requirement(@draft, office.book)),
     )
     if @problem is none { on.close() }
@@ -20,7 +22,7 @@ pub view RequirementForm(start: Requirement, on.close) {
   <FormDialog
     title={if @is_new { "New paperwork" } else { start.name }}
     problem={@problem}
-    on.save={save()}
+    on.save={save(value)}
     on.close={on.close()}
   >
     <label>"Name" <input placeholder="Such as General liability" value={edit @draft.name}/></label>
@@ -48,13 +50,13 @@ pub view ChecklistForm(start: Checklist, on.close) {
     "New kind of work"
   }
 
-  fn save() {
+  fn save(seen: Register) {
     @problem =
-      submit("Saved {@draft.name.trim()}.", () => :put_checklist(@draft.finish(office.book)))
+      submit("Saved {@draft.name.trim()}.", seen, () => :put_checklist(@draft.finish(office.book)))
     if @problem is none { on.close() }
   }
 
-  <FormDialog title={@title} problem={@problem} on.save={save()} on.close={on.close()}>
+  <FormDialog title={@title} problem={@problem} on.save={save(value)} on.close={on.close()}>
     if start.scope != :every_job { <label>"Name" <input value={edit @draft.name}/></label> }
     <fieldset>
       <legend>"What it needs"</legend>

@@ -5,6 +5,7 @@ import widgets/combobox { MultiSelect, Option }
 import ../office
 import ../rules/drafts
 import ../rules/needs { Checklist, Id }
+import ../rules/register { Register }
 import ../rules/suppliers { Supplier }
 import ./form_dialog { FormDialog, submit }
 
@@ -13,9 +14,10 @@ pub view SupplierForm(start: Supplier, on.close) {
   var problem: Text? = none
   live is_new = start.name == ""
 
-  fn save() {
+  fn save(seen: Register) {
     @problem = submit(
       "Saved {@draft.name.trim()}.",
+      seen,
       () => :put_details(drafts.finish_supplier(@draft, office.book)),
     )
     if @problem is not none { return }
@@ -26,7 +28,7 @@ pub view SupplierForm(start: Supplier, on.close) {
   <FormDialog
     title={if @is_new { "New supplier" } else { start.name }}
     problem={@problem}
-    on.save={save()}
+    on.save={save(value)}
     on.close={on.close()}
   >
     <label>"Name" <input value={edit @draft.name}/></label>

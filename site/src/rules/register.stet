@@ -71,6 +71,31 @@ pub fn Register.after(self, change: Change) -> Register {
   next
 }
 
+// Whether the record that the change would put isn't as it was in `seen`. A form puts a whole
+// record, so it would then undo whatever had been done to that one meanwhile.
+pub fn Register.has_changed_since(self, seen: Register, change: Change) -> Bool {
+  @put_back(change) != seen.put_back(change)
+}
+
+// The change that would put back the record that this one replaces, if it replaces any.
+fn Register.put_back(self, change: Change) -> Change? {
+  match change {
+    :put_requirement(new) => :put_requirement(try @requirements.first_where(it => it.id == new.id))
+    :put_checklist(new) => :put_checklist(try @checklists.first_where(it => it.id == new.id))
+    :put_details(new) => {
+      saved = try @supplier(new.id)
+      :put_details(Supplier { ..saved, documents: [], waivers: [] })
+    }
+    :put_document(owner, new) =>
+      :put_document(owner, try @supplier(owner)?.documents.first_where(it => it.id == new.id))
+    :put_waiver(owner, new) =>
+      :put_waiver(owner, try @supplier(owner)?.waivers.first_where(it => it.id == new.id))
+    else => none
+  }
+}
+
+fn Register.supplier(self, id: Str) -> read Supplier? { @suppliers.first_where(it => it.id == id) }
+
 fn Register.apply(edit self, change: Change) {
   match change {
     :put_requirement(requirement) => put(edit @requirements, requirement, it => it.id)
