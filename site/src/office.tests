@@ -82,3 +82,11 @@ test "no form brings back a record that another tab has deleted" {
   if form == :supplier { expect one.count(css("form")) == 0 } else { one.click("Save") }
   expect saved_json(other) == theirs
 }
+
+test "Undo doesn't erase what another tab saved while this one was asleep" {
+  tab = fill_in(:supplier, "Our words")
+  tab.click("Save")
+  tab.store(:unsent, "register", saved_json(tab).replace("Juniper", "Their"), is_heard: false)
+  tab.click("Undo the last change")
+  expect saved_json(tab).contains("Their Kitchen")
+}
