@@ -1,5 +1,5 @@
 import test_tabs { BrowserTab, css, open_tab, role }
-import ./page_helpers { Form, board, fill_in, problem, saved_json }
+import ./page_helpers { Form, board, fill_in, keep_sample, problem, saved_json }
 
 with test_tabs
 
@@ -88,5 +88,37 @@ test "Undo doesn't erase what another tab saved while this one was asleep" {
   tab.click("Save")
   tab.store(:unsent, "register", saved_json(tab).replace("Juniper", "Their"), is_heard: false)
   tab.click("Undo the last change")
+  expect saved_json(tab).contains("Their Kitchen")
+}
+
+// A tab misses another's save if it's asleep, and doesn't take one while it has unsaved changes.
+type Hearing = awake | asleep | unsaved
+type Act = undo | undo_by_toast | redo | save_form | delete
+
+test "nothing that a tab does erases another's save, whether or not it heard of that" {
+  (hearing, act) = (Hearing.all[each(0..Hearing.all.size)], Act.all[each(0..Act.all.size)])
+  keep_sample()
+  tab = fill_in(:supplier, "Our words")
+  tab.set_storage_full(hearing == :unsaved)
+  tab.click("Save")
+  if act == :redo { tab.click("Undo") }
+  tab.set_storage_full(false)
+
+  theirs = saved_json(tab).replace("Juniper", "Their")
+  tab.store(:unsent, "register", theirs, is_heard: hearing != :asleep)
+  match act {
+    :undo => tab.press("ctrl+z")
+    :undo_by_toast => if hearing != :awake { tab.click("Undo") }
+    :redo => tab.press("ctrl+shift+z")
+    :save_form => {
+      tab.click("Edit details")
+      tab.click("Save")
+    }
+    :delete => {
+      tab.click("Delete supplier")
+      tab.click(role(:button, "Delete"))
+    }
+  }
+
   expect saved_json(tab).contains("Their Kitchen")
 }
