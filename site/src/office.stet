@@ -31,12 +31,12 @@ pub live is_unreadable = @saved.is_unreadable
 
 pub fn saved_text() -> Text { Storage.get(:unsent, storage_key) else "" }
 
-// Another tab has changed the same record first.
+// Another tab has changed what this one would replace.
 pub data Overtaken {}
 
 // Makes the change, and shows `news` with a button that undoes it. A form passes the register that
 // it was opened on as `seen`.
-pub fn make(change: Change, news: Str, seen: Register? = none) {
+pub fn make(change: Change, news: Str, seen: read Register? = none) {
   before = @saved.change(newest => {
     if seen is some(opened) and newest.has_changed_since(opened, change) { fail Overtaken {} }
     next = newest.after(change)
@@ -68,7 +68,16 @@ pub fn step_forward() {
 
 fn go_to(value: Register, news: Str) {
   offer_undo.stop()
-  @saved.set(value)
+  shown = copy @book
+  @saved.change(newest => {
+    if newest != shown { fail Overtaken {} }
+    newest = value
+  }) catch _ {
+    forget_history()
+    toasts.show("Another tab has changed the register, so that can't be done.")
+    return
+  }
+
   toasts.show(news, duration: 2s)
 }
 

@@ -122,3 +122,19 @@ test "nothing that a tab does erases another's save, whether or not it heard of 
 
   expect saved_json(tab).contains("Their Kitchen")
 }
+
+test "a tab that's refused because it was asleep catches up" {
+  tab = fill_in(:supplier, "Our words")
+  tab.click("Save")
+  tab.store(:unsent, "register", saved_json(tab).replace("Our", "Their"), is_heard: false)
+  if each(true, false) {
+    tab.click("Undo the last change")
+    expect tab.is_visible("Another tab has changed the register, so that can't be done.")
+  } else {
+    tab.click("Edit details")
+    expect problem(tab).contains("another tab")
+    tab.click("Cancel")
+  }
+
+  expect tab.has_text(css("hgroup"), "Their words") and tab.is_disabled("Undo the last change")
+}
