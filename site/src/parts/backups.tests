@@ -1,5 +1,5 @@
 import test_tabs { BrowserTab, css, open_tab, role }
-import ../page_helpers { board, enter_dates }
+import ../page_helpers { board, enter_dates, fill_in }
 
 with test_tabs
 
@@ -90,4 +90,12 @@ test "after a failed save, a backup still has the change" {
   expect tab.has_text(css("main"), "This browser couldn't save your changes.")
   from_menu(tab, "Download a backup")
   expect tab.downloads()[0].text().contains("Volt Sisters")
+}
+
+test "a waiver that couldn't be saved isn't said to be saved" {
+  is_full = each(false, true)
+  tab = fill_in(:waiver, "Urgent")
+  tab.set_storage_full(is_full)
+  tab.click("Save")
+  expect tab.is_visible("Saved the waiver.") == not is_full
 }
