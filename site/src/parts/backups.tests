@@ -1,4 +1,4 @@
-import test_tabs { BrowserTab, css, open_tab, role }
+import test_tabs { BrowserTab, css, open_tab, role, wait }
 import ../page_helpers { board, enter_dates, fill_in }
 
 with test_tabs
@@ -98,4 +98,31 @@ test "a waiver that couldn't be saved isn't said to be saved" {
   tab.set_storage_full(is_full)
   tab.click("Save")
   expect tab.is_visible("Saved the waiver.") == not is_full
+}
+
+test "the toast for any change, undo or redo is an error just if it wasn't saved" {
+  is_full = each(false, true)
+  tab = fill_in(:waiver, "Urgent")
+  tab.click("Save")
+  presses: List<Text> = match each(0..=4) {
+    0 => ["Edit details", "Save"]
+    1 => ["Delete supplier", role(:button, "Delete")]
+    2 => ["Start your own", "Replace"]
+    3 => ["Undo the last change"]
+    else => {
+      tab.click("Undo")
+      ["Redo"]
+    }
+  }
+
+  wait(1m)
+  tab.set_storage_full(is_full)
+  for target in presses {
+    tab.click(target)
+    if target == "Edit details" { tab.type("Name", "Oak") }
+  }
+
+  expect tab.count(css("[data-kind]")) == 1
+  expect tab.attribute(css("[data-kind]"), "data-kind") == if is_full { "error" } else { "info" }
+  expect tab.has_text(css("[data-kind]"), "couldn't save") == is_full
 }
