@@ -8,6 +8,7 @@ import ./rules/register { Change, Register }
 import ./rules/sample
 
 const storage_key = "register"
+const not_saved = "This browser couldn't save that change."
 
 // This area outlasts a browser that crashes just after a save.
 live saved = storage.slot(
@@ -44,7 +45,7 @@ pub fn make(change: Change, news: Str, seen: read Register? = none) {
   })
 
   @history.record(before)
-  offer_undo(news)
+  if @has_save_failed { offer_undo(not_saved, :error) } else { offer_undo(news, :info) }
 }
 
 // Asks first, since Undo doesn't outlast a reload.
@@ -78,14 +79,14 @@ fn go_to(value: Register, news: Str) {
     return
   }
 
-  toasts.show(news, duration: 2s)
+  if @has_save_failed { toasts.show(not_saved, kind: :error) } else { toasts.show(news, duration: 2s) }
 }
 
 // Only the latest change has a toast, so its button can't undo some other change.
-action offer_undo(news: Text) {
+action offer_undo(news: Text, kind: toasts.Kind) {
   restart if running
 
-  if await toasts.show_with_button(news, "Undo") { step_back() }
+  if await toasts.show_with_button(news, "Undo", kind) { step_back() }
 }
 
 // Undoing past another tab's change would erase that tab's work.
