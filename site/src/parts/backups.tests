@@ -126,3 +126,11 @@ test "the toast for any change, undo or redo is an error just if it wasn't saved
   expect tab.attribute(css("[data-kind]"), "data-kind") == if is_full { "error" } else { "info" }
   expect tab.has_text(css("[data-kind]"), "couldn't save") == is_full
 }
+
+test "a reload doesn't throw away a change that couldn't be saved unasked" {
+  tab = fill_in(:waiver, "Urgent")
+  tab.set_storage_full(true)
+  tab.click("Save")
+  tab.reload()
+  expect tab.browser_messages() == ["Leave site?"]
+}

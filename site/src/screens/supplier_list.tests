@@ -93,3 +93,13 @@ fn ironwood_after(days: Int) -> (Text, Text) {
   tab.close()
   state
 }
+
+test "Back doesn't throw away a half-entered supplier unasked" {
+  tab = open_tab("/")
+  tab.click("Suppliers")
+  tab.click("Add supplier")
+  tab.type("Name", "Apex")
+  tab.back()
+  expect tab.browser_messages() == ["Leave without saving?"]
+  expect tab.value("Name") == "Apex"
+}
