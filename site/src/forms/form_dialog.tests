@@ -1,0 +1,42 @@
+import test_tabs { open_tab, role }
+import ../page_helpers { Form, fill_in }
+
+with test_tabs
+
+type Fate = untouched | typed | canceled | saved | failed | saved_later
+
+test "the browser asks before a reload just if any form's work would be lost" {
+  (form, fate) = (Form.all[each(0..Form.all.size)], Fate.all[each(0..Fate.all.size)])
+  tab = if fate == :untouched { open_tab(form.address) } else { fill_in(form, "New words") }
+  tab.set_storage_full(fate is :failed | :saved_later)
+  match fate {
+    :untouched => tab.click("Edit {form.record}")
+    :typed => {}
+    :canceled => tab.click("Cancel")
+    :saved | :failed | :saved_later => {
+      tab.click("Save")
+
+      // Another screen has the same register, so going there loses nothing.
+      tab.click("Overview")
+      expect tab.address() == "/overview"
+    }
+  }
+
+  tab.set_storage_full(false)
+  if fate == :saved_later { tab.click("Keep this one") }
+  tab.reload()
+  expect tab.browser_messages().join("")
+    == if fate is :typed | :failed { "Leave site?" } else { "" }
+}
+
+test "a choice in a picker counts as unsaved work, even after a failed save" {
+  tab = open_tab("/")
+  tab.set_storage_full(each(false, true))
+  tab.click("Keep this one")
+  tab.click("Suppliers")
+  tab.click("Add supplier")
+  tab.type("Usual sites", "lab")
+  tab.click(role(:option, "Harbor Lab"))
+  tab.back()
+  expect tab.browser_messages() == ["Leave without saving?"] and tab.address() == "/suppliers"
+}
