@@ -23,7 +23,9 @@ A first visit shows a sample. Choose **Start your own** to empty it.
 
 The register is kept in this browser alone, so download a backup from the **⋯** menu now and then.
 The last 50 changes can be undone, until you reload or another tab makes a change. A form isn't
-saved if another tab has changed or deleted its record since it was opened.
+saved if another tab has changed or deleted its record since it was opened. The page asks before
+it's left with a form half filled in, or with changes that the browser couldn't save. Cancel and
+Escape drop a form's entries without asking.
 
 ## The rules
 

@@ -1,4 +1,5 @@
 // The office's register, which is saved in the browser. Every change goes through `make`.
+import router
 import storage
 import extra/undo
 import widgets/dialog
@@ -29,6 +30,15 @@ pub live can_undo = @history.can_undo()
 pub live can_redo = @history.can_redo()
 pub live has_save_failed = @saved.has_failed
 pub live is_unreadable = @saved.is_unreadable
+
+live leaving = router.hold_before_leaving(@has_save_failed, "Leave without saving?")
+
+// Only a reload or a closed tab loses unsaved changes, and the browser asks about those itself.
+task allow_other_screens {
+  run while @leaving.is_held
+
+  @leaving.go_on()
+}
 
 pub fn saved_text() -> Text { Storage.get(:unsent, storage_key) else "" }
 

@@ -1,12 +1,26 @@
 // The frame of every form. A click outside it does nothing, so a slip can't lose what's typed.
+import router
 import widgets/dialog
 import ../office { Overtaken }
 import ../rules/drafts { Mistake }
 import ../rules/register { Change, Outdated, Register }
 
 // `on.save` is given the register as it was when the form opened.
-pub view FormDialog(title: Str, problem: Str?, children: view(), on.save: Register, on.close) {
+pub view FormDialog(
+  title: Str,
+  problem: Str?,
+  is_edited: Bool,
+  children: view(),
+  on.save: Register,
+  on.close,
+) {
   var seen = office.book
+
+  task guard_typing {
+    run while is_edited
+
+    await router.ask_before_leaving("Leave without saving?")
+  }
 
   <dialog.AlertDialog aria-label={title} on.close={on.close()}>
     <form on.submit={on.save(@seen)}>

@@ -23,7 +23,11 @@ test "the browser asks before a reload just if any form's work would be lost" {
   }
 
   tab.set_storage_full(false)
-  if fate == :saved_later { tab.click("Keep this one") }
+  if fate == :saved_later {
+    tab.click("Undo the last change")
+    tab.click("Redo")
+  }
+
   tab.reload()
   expect tab.browser_messages().join("")
     == if fate is :typed | :failed { "Leave site?" } else { "" }

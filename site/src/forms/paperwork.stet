@@ -58,6 +58,7 @@ view DocumentForm(supplier: Supplier, start: DocumentDraft) {
   <FormDialog
     title="Document from {supplier.name}"
     problem={@problem}
+    is_edited={@draft != start}
     on.save={save(value)}
     on.close={@open = none}
   >
@@ -87,6 +88,7 @@ view WaiverForm(supplier: Supplier, start: WaiverDraft) {
   <FormDialog
     title="Waiver for {supplier.name}"
     problem={@problem}
+    is_edited={@draft != start}
     on.save={save(value)}
     on.close={@open = none}
   >

@@ -22,6 +22,7 @@ pub view RequirementForm(start: Requirement, on.close) {
   <FormDialog
     title={if @is_new { "New paperwork" } else { start.name }}
     problem={@problem}
+    is_edited={@draft != start}
     on.save={save(value)}
     on.close={on.close()}
   >
@@ -40,7 +41,8 @@ pub view RequirementForm(start: Requirement, on.close) {
 }
 
 pub view ChecklistForm(start: Checklist, on.close) {
-  var draft = ChecklistDraft.of(start, office.book)
+  var untouched = ChecklistDraft.of(start, office.book)
+  var draft = @untouched
   var problem: Text? = none
   live title = if start.name != "" {
     start.name
@@ -56,7 +58,7 @@ pub view ChecklistForm(start: Checklist, on.close) {
     if @problem is none { on.close() }
   }
 
-  <FormDialog title={@title} problem={@problem} on.save={save(value)} on.close={on.close()}>
+  <FormDialog title={@title} problem={@problem} is_edited={@draft != @untouched} on.save={save(value)} on.close={on.close()}>
     if start.scope != :every_job { <label>"Name" <input value={edit @draft.name}/></label> }
     <fieldset>
       <legend>"What it needs"</legend>

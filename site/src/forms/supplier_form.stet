@@ -28,6 +28,7 @@ pub view SupplierForm(start: Supplier, on.close) {
   <FormDialog
     title={if @is_new { "New supplier" } else { start.name }}
     problem={@problem}
+    is_edited={@draft != start}
     on.save={save(value)}
     on.close={on.close()}
   >
