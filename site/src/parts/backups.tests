@@ -81,6 +81,17 @@ test "saved text that can't be read is reported, and can be rescued" {
   expect tab.downloads()[0].text() == "damaged"
 }
 
+test "it can still be rescued after a change to the sample that stands in for it" {
+  tab = open_tab("/suppliers/volt")
+  tab.store(:unsent, "register", "damaged")
+  tab.reload()
+  tab.click("Edit details")
+  tab.type("Name", "Volt Sisters")
+  tab.click("Save")
+  from_menu(tab, "Download the unreadable register")
+  expect tab.downloads()[0].text() == "damaged"
+}
+
 test "after a failed save, a backup still has the change" {
   tab = open_tab("/suppliers/volt")
   tab.set_storage_full(true)
