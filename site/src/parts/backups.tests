@@ -92,6 +92,28 @@ test "it can still be rescued after a change to the sample that stands in for it
   expect tab.downloads()[0].text() == "damaged"
 }
 
+test "whatever is saved over an unreadable register, each tab can still download it" {
+  (tab, other) = (open_tab("/suppliers/volt"), open_tab("/"))
+  other.click("Backups and more")
+  expect not other.is_visible("Download the unreadable register")
+  other.press("escape")
+
+  damaged = `{"requirements":[{"id":"liability","name":"General lia`
+  tab.store(:unsent, "register", damaged)
+  tab.reload()
+  presses: List<Text> = match each(0..=2) {
+    0 => ["Delete supplier", role(:button, "Delete"), "Undo"]
+    1 => ["Backups and more", "Empty the register", "Replace"]
+    else => ["Requirements", "Delete Roofing", role(:button, "Delete"), "Keep this one"]
+  }
+
+  for target in presses { tab.click(target) }
+  for reader in [tab, other, open_tab("/")] {
+    from_menu(reader, "Download the unreadable register")
+    expect reader.downloads().last()?.text() == damaged
+  }
+}
+
 test "after a failed save, a backup still has the change" {
   tab = open_tab("/suppliers/volt")
   tab.set_storage_full(true)
