@@ -25,7 +25,8 @@ The register is kept in this browser alone, so download a backup from the **⋯*
 The last 50 changes can be undone, until you reload or another tab makes a change. A form isn't
 saved if another tab has changed or deleted its record since it was opened. The page asks before
 it's left with a form half filled in, or with changes that the browser couldn't save. Cancel and
-Escape drop a form's entries without asking.
+Escape drop a form's entries without asking. If the saved register can't be read, the sample stands
+in for it, and its text can be downloaded: from the warning at first, and later from the menu.
 
 ## The rules
 

@@ -21,6 +21,11 @@ live saved = storage.slot(
   on.outside_change: forget_history(),
 )
 
+// A slot moves text that it can't read to this key, when it's about to save over that.
+live unread = storage.slot("{storage_key}.unread", Text(), from_text: as_it_is, area: :unsent)
+
+fn as_it_is(text: Str) -> Text? { text }
+
 var history = undo.History<Register>.new(max_steps: 50)
 
 pub live book = @saved.value
@@ -30,6 +35,7 @@ pub live can_undo = @history.can_undo()
 pub live can_redo = @history.can_redo()
 pub live has_save_failed = @saved.has_failed
 pub live is_unreadable = @saved.is_unreadable
+pub live set_aside = @unread.found
 
 live leaving = router.hold_before_leaving(@has_save_failed, "Leave without saving?")
 

@@ -17,6 +17,9 @@ pub view RegisterMenu() {
   <menus.Menu class="ghost icon" aria-label="Backups and more" data-tip="Backups and more">
     view label() { <Icon name={icons.ellipsis}/> }
     <MenuItem on.click={download(json.encode(office.book))}>"Download a backup"</MenuItem>
+    if office.set_aside is some(text) {
+      <MenuItem on.click={download(text)}>"Download the unreadable register"</MenuItem>
+    }
     <MenuItem on.click={@is_restoring = true}>"Restore a backup"</MenuItem>
     <MenuItem on.click={replace_with(sample.as_of(calendar.today), "the sample")}>
       "Load the sample"
