@@ -103,3 +103,14 @@ test "Back doesn't throw away a half-entered supplier unasked" {
   expect tab.browser_messages() == ["Leave without saving?"]
   expect tab.value("Name") == "Apex"
 }
+
+test "a new supplier can be saved after another tab deletes the site that was picked for it" {
+  (tab, other) = (open_tab("/suppliers"), open_tab("/requirements"))
+  tab.click("Add supplier")
+  tab.type("Name", "Apex")
+  tab.type("Usual sites", "lab")
+  tab.click(role(:option, "Harbor Lab"))
+  other.click("Delete Harbor Lab")
+  other.click(role(:button, "Delete"))
+  expect problem(tab) == "" and tab.texts(css("h1")) == ["Apex"]
+}
