@@ -37,3 +37,19 @@ test "a policy can't be saved with no coverage" (span: Span) {
     expect draft.finish(office()) fails Mistake { .. }
   }
 }
+
+test "a new supplier is filed with just those of its picks that are still on the register" (
+  picks: u8,
+  deletions: u8,
+) {
+  var book = office(), typed = Supplier { id: "apex", name: "Apex" }, left = List<Id>()
+  for at, checklist in office().checklists[1..] {
+    (is_picked, is_deleted) = ((picks >> at) & 1 == 1, (deletions >> at) & 1 == 1)
+    if is_picked { typed.checklists.push(checklist.id) }
+    if is_deleted { book = book.after(:remove_checklist(checklist.id)) }
+    if is_picked and not is_deleted { left.push(checklist.id) }
+  }
+
+  filed = book.after(:put_details(finish_supplier(typed, book)))
+  expect filed.suppliers.last()?.checklists == left
+}
