@@ -73,7 +73,10 @@ pub fn finish_supplier(typed: Supplier, book: Register) -> Supplier {
   name = unused_name(typed.name, book.suppliers.filter(it => it.id != typed.id).map(it => it.name))
   address = unicode.trim(typed.email)
   if address != "" and Email.read(address) is none { fail mistake("That isn't an email address.") }
-  Supplier { ..typed, name, contact: unicode.trim(typed.contact), email: address }
+
+  // The form no longer shows a kind of work or a site that another tab has deleted.
+  checklists = typed.checklists.filter(id => book.checklists.any(it => it.id == id))
+  Supplier { ..typed, name, contact: unicode.trim(typed.contact), email: address, checklists }
 }
 
 pub fn finish_requirement(typed: Requirement, book: Register) -> Requirement {
