@@ -83,6 +83,7 @@ pub fn step_forward() {
   if @history.redo(edit value) { go_to(value, "Redone.") }
 }
 
+// A tab that was frozen may not have heard of another's save, so this checks what's there first.
 fn go_to(value: Register, news: Str) {
   offer_undo.stop()
   shown = copy @book
@@ -95,7 +96,11 @@ fn go_to(value: Register, news: Str) {
     return
   }
 
-  if @has_save_failed { toasts.show(not_saved, kind: :error) } else { toasts.show(news, duration: 2s) }
+  if @has_save_failed {
+    toasts.show(not_saved, kind: :error)
+  } else {
+    toasts.show(news, duration: 2s)
+  }
 }
 
 // Only the latest change has a toast, so its button can't undo some other change.
