@@ -22,11 +22,31 @@ A first visit shows a sample. Choose **Start your own** to empty it.
   it, or open it in your mail program. The page sends nothing itself.
 
 The register is kept in this browser alone, so download a backup from the **⋯** menu now and then.
-The last 50 changes can be undone, until you reload or another tab makes a change. A form isn't
-saved if another tab has changed or deleted its record since it was opened. The page asks before
-it's left with a form half filled in, or with changes that the browser couldn't save. Cancel and
-Escape drop a form's entries without asking. If the saved register can't be read, the sample stands
-in for it, and its text can be downloaded: from the warning at first, and later from the menu.
+The last 50 changes can be undone, until you reload or another tab makes a change.
+
+- A form isn't saved if another tab has changed or deleted its record since it was opened.
+- The page asks before it's left with a form half filled in, or with changes that the browser
+  couldn't save. Cancel and Escape drop a form's entries without asking.
+- If the saved register can't be read, the sample stands in for it. Its text can be downloaded from
+  the warning, or from the menu once something has been saved over it.
+
+## Questions for the owner
+
+Each of these has been tried, and no rule or claim forbids it.
+
+1. **Should a message say when a shortfall ends?** A firm with $900,000 for ten more days, whose
+   $1,000,000 renewal is on file, is told "Covers $900,000, but $1,000,000 is needed", and may think
+   that the renewal was lost. "That applies from" gives only a first day. It could give both.
+2. **Should an item under the job say that it's owed anyway?** When the job and the usual needs have
+   the same gap, it's listed only under "For that job we need". A firm that turns the job down may
+   ignore it. It could go under the routine heading, or say so.
+3. **Should a message warn that the next policy is too small?** "The next doesn't start until" names
+   the next document whatever its amount, which isn't mentioned until it starts in the days ahead.
+4. **Should a job that's over be kept out of the messages?** It can be ticked like any other, and
+   firms are then asked for cover on days that have passed.
+5. **Should a backup that was edited by hand be refused?** If a field's name is misspelled, it's read
+   as absent, so a `minimun` of $5,000,000 is restored as "any amount". A checksum would catch that
+   and a wrong digit too, but nobody could then repair a backup by hand.
 
 ## The rules
 
@@ -96,7 +116,8 @@ proved never to panic, and nothing is proved of the screens.
   other supplier gets one. Its text has an item with each gap's paperwork, needed amount and cause.
   Every item is for a gap, none comes twice in its list, and the count of them is right. The proof
   doesn't cover the wording of a cause, a date or an amount, what follows the cause in an item, or
-  the text around the two lists.
+  the text around the two lists. For a policy that's too small, both amounts are part of the cause's
+  wording, and so are only tested.
 - **A supplier's state in the list** (reminders.stet) is *Incomplete* exactly when a usual need has
   neither a sufficient document nor a waiver today, and *On a waiver* when some lack a document today
   and all of those are waived. It's *In order* exactly when the supplier routinely owes nothing.
@@ -114,12 +135,12 @@ proved never to panic, and nothing is proved of the screens.
 Every change, load and restore is refused if the register would name something that's been deleted,
 have a blank or repeated id, or give a certificate an amount. That this check catches every deleted
 name is proved, and the rest of it is tested. Undo and redo go back to a register that was in use
-before, and don't check it again.
+before, and don't check it again. They're refused if the saved register isn't the one on show.
 
 ## What's only tested
 
 - All that the screens draw, including the colors of gaps and states, and that they pass the right
-  job and dates to the rules.
+  job and dates to the rules. There are no verdicts while a job's date can't be read.
 - That the messages have a job only while it's ticked (rule 4). Two tabs are used at random, and
   compared with a model after each step.
 - A message's words, which heading each list is under, and the dates in "That applies from" and
@@ -128,7 +149,9 @@ before, and don't check it again.
 - That a stretch is as long as it can be.
 - That a change is refused only when it doesn't fit, and that what's saved reads back the same.
 - The forms, including that one which is opened and saved loses nothing.
-- Reading amounts, undo, two tabs at once, and backups.
+- That no form, undo or redo erases another tab's save. The browser has no lock, so one of two saves
+  within a few milliseconds of each other can still be lost.
+- Reading amounts, undo, backups, and the warnings about unsaved work.
 
 ## The code
 

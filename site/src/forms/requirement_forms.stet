@@ -58,7 +58,13 @@ pub view ChecklistForm(start: Checklist, on.close) {
     if @problem is none { on.close() }
   }
 
-  <FormDialog title={@title} problem={@problem} is_edited={@draft != @untouched} on.save={save(value)} on.close={on.close()}>
+  <FormDialog
+    title={@title}
+    problem={@problem}
+    is_edited={@draft != @untouched}
+    on.save={save(value)}
+    on.close={on.close()}
+  >
     if start.scope != :every_job { <label>"Name" <input value={edit @draft.name}/></label> }
     <fieldset>
       <legend>"What it needs"</legend>
