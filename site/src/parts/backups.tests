@@ -1,5 +1,7 @@
+import json
 import test_tabs { BrowserTab, css, open_tab, role, wait }
-import ../page_helpers { board, enter_dates, fill_in }
+import ../one_firm { open_with_ash, policy }
+import ../page_helpers { board, enter_dates, fill_in, saved_json }
 
 with test_tabs
 
@@ -31,6 +33,49 @@ test "a backup brings back a register that was emptied, and a cut one is refused
   expect tab.is_visible("Replace this register with a backup of 8 suppliers?")
   tab.click("Replace")
   expect board(tab) == before
+}
+
+const lab_needs = `"needs":[{"requirement":"liability","minimum":5000000}]`
+
+test "a backup with a misspelled or missing field is refused, and clears nobody" {
+  tab = open_with_ash([policy(1_000_000, "01-01", "12-31")])
+  from_menu(tab, "Download a backup")
+  backup = tab.downloads()[0].text()
+  for damaged in [
+    backup.replace(`"minimum":5000000`, `"minimun":5000000`),
+    backup.replace(`,"minimum":5000000`, ""),
+    backup.replace(",{lab_needs}", ""),
+    backup.replace(`"waivers"`, `"wavers"`),
+  ] {
+    drop_backup(tab, damaged)
+    expect tab.is_visible("That isn't a backup, or it's damaged. Nothing was changed.")
+    tab.click("Close")
+    expect board(tab) == ["", "", "Ash"] and saved_json(tab) == backup
+  }
+}
+
+test "a backup that's been repaired by hand restores, whatever its spacing and order" {
+  tab = open_with_ash([policy(1_000_000, "01-01", "12-31")])
+  from_menu(tab, "Download a backup")
+  repaired = tab.downloads()[0]
+    .text()
+    .replace(
+      `"id":"lab","scope":"site","name":"Lab",` + lab_needs,
+      `"needs":[{"minimum":1000000,"requirement":"liability"}],"name":"Lab","scope":"site","id":"lab"`,
+    )
+  drop_backup(tab, json.pretty(repaired))
+  tab.click("Replace")
+  expect board(tab) == ["Ash", "", ""]
+}
+
+test "a saved register with a misspelled field is unreadable" {
+  tab = open_with_ash([policy(1_000_000, "01-01", "12-31")])
+  damaged = saved_json(tab).replace(`"minimum":5000000`, `"minimun":5000000`)
+  tab.store(:unsent, "register", damaged)
+  tab.reload()
+  expect tab.has_text(role(:alert), "The saved register can't be read, so this is the sample.")
+  tab.click("Download what was saved")
+  expect tab.downloads()[0].text() == damaged
 }
 
 test "an office goes from an empty register to a cleared supplier" {
