@@ -44,9 +44,6 @@ Each of these has been tried, and no rule or claim forbids it.
    the next document whatever its amount, which isn't mentioned until it starts in the days ahead.
 4. **Should a job that's over be kept out of the messages?** It can be ticked like any other, and
    firms are then asked for cover on days that have passed.
-5. **Should a backup that was edited by hand be refused?** If a field's name is misspelled, it's read
-   as absent, so a `minimun` of $5,000,000 is restored as "any amount". A checksum would catch that
-   and a wrong digit too, but nobody could then repair a backup by hand.
 
 ## The rules
 
@@ -66,6 +63,11 @@ Each of these has been tried, and no rule or claim forbids it.
      browser duplicates or restores starts with the job and the choice that the original had.
 5. Ticked or not, each message lists all that the supplier routinely owes. If the job has the same
    gap for the same amount, it's listed once, under the job. Two amounts are two items.
+6. A misspelled or missing field never weakens a requirement, and whatever the page itself wrote
+   still opens. A backup is refused, and a saved register is unreadable, if it has an unknown field
+   at any depth, or lacks a `needs`, a `minimum` or a supplier's `checklists`, which gives its usual
+   needs. There's no checksum, so a backup that's been repaired by hand restores, whatever its
+   spacing or its order of fields, and **a wrong digit can't be caught**.
 
 SPEC.md leaves these open, so they're choices that the owner may want to change:
 
@@ -148,6 +150,7 @@ before, and don't check it again. They're refused if the saved register isn't th
   generated papers a day at a time.
 - That a stretch is as long as it can be.
 - That a change is refused only when it doesn't fit, and that what's saved reads back the same.
+- That a backup's fields are checked (rule 6). Each is tried misspelled, missing and moved.
 - The forms, including that one which is opened and saved loses nothing.
 - That no form, undo or redo erases another tab's save. The browser has no lock, so one of two saves
   within a few milliseconds of each other can still be lost.

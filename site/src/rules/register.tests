@@ -24,6 +24,23 @@ test "a damaged backup isn't read" {
   expect Register.parse(saved.replace(right, wrong)) is none
 }
 
+// This is how the page has always written a backup. Each default is in it somewhere.
+const early_backup = `{"requirements":[{"id":"r","name":"Permit","kind":"certificate"}],`
+  + `"checklists":[{"id":"every-job","scope":"every_job","name":"Every job","needs":[]},`
+  + `{"id":"c","scope":"site","name":"Yard","needs":[{"requirement":"r","minimum":0}]}],`
+  + `"suppliers":[{"id":"s","name":"Ash","contact":"","email":"","checklists":[],"documents":`
+  + `[{"id":"d","requirement":"r","span":{"first":"2027-01-01","last":"2027-12-31"},"amount":0,`
+  + `"reference":""}],"waivers":[]}],"is_sample":false}`
+
+test "an early backup still opens, even if an editor has spelled its values another way" {
+  text = each(
+    early_backup,
+    early_backup.replace(`"email":""`, `"email":null`),
+    early_backup.replace(`"minimum":0`, `"minimum":0.0`),
+  )
+  expect Register.parse(text).map(book => json.encode(book)) == early_backup
+}
+
 expect Register.parse(each("", `{}`, "[]")) is none
 
 test "putting a document twice files it once" {
