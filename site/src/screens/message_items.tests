@@ -1,0 +1,80 @@
+// The sentences of an item, as staff would send them.
+import test_tabs { BrowserTab, css, role }
+import ../one_firm { open_with_ash, policy, waived }
+
+with test_tabs
+
+data Lists { for_job: List<Text> = [], routine: List<Text> = [] }
+
+// Ash's items, which have to be the same whether they're shown, copied or opened in mail.
+fn lists(tab: BrowserTab) -> Lists {
+  tab.click("Messages")
+  tab.click("Copy")
+  body = tab.copied() else panic("nothing was copied")
+  expect tab.texts(css(".letter"))[0].words().list() == body.words().list()
+  (_, mailed) = (tab.attribute("Open in mail", "href") else "").cut_text("&body=")
+  expect mailed?.percent_decode() == body.replace("\n", "\r\n")
+
+  (for_job, routine) = body.cut_text("To keep Ash up to date")
+  Lists { for_job: items_in(for_job), routine: items_in(routine else "") }
+}
+
+fn items_in(text: Str) -> List<Text> {
+  text.lines().filter_map(line => line.strip_prefix("- ").map(rest => "{rest}"))
+}
+
+fn tick(tab: BrowserTab) {
+  tab.click("Messages")
+  tab.click(role(:checkbox))
+}
+
+test "a shortfall ends where the renewal that's on file starts" {
+  tab = open_with_ash([policy(900_000, "01-01", "03-10"), policy(1_000_000, "03-11", "12-31")])
+  expect lists(tab) == Lists {
+    routine: [
+      "Liability: Covers $900,000, but $1,000,000 is needed. The lower amount applies to Jan 1 – Mar 10, 2027.",
+    ],
+  }
+}
+
+test "a shortfall of one day names that day" {
+  tab = open_with_ash(
+    [
+      policy(1_000_000, "01-01", "12-31"), policy(5_000_000, "01-01", "03-11"),
+      policy(5_000_000, "03-13", "12-31"),
+    ],
+    usual_site: "lab",
+  )
+  expect lists(tab) == Lists {
+    routine: [
+      "Liability: Covers $1,000,000, but $5,000,000 is needed. The lower amount applies to Mar 12, 2027.",
+    ],
+  }
+}
+
+test "a shortfall in the proposed job is only named once that's ticked" {
+  tab = open_with_ash(
+    [policy(1_000_000, "01-01", "12-31"), policy(5_000_000, "03-06", "04-29")],
+    usual_site: "lab",
+  )
+  tab.type("Job ends", "2027-05-05")
+  tab.type("Job starts", "2027-04-25")
+  expect lists(tab) == Lists {
+    routine: [
+      "Liability: Covers $1,000,000, but $5,000,000 is needed. The lower amount applies to Jan 1 – Mar 5, 2027.",
+    ],
+  }
+}
+
+test "a shortfall runs on through a renewal and a waiver, and past the job" {
+  tab = open_with_ash(
+    [policy(2_000_000, "01-01", "03-20"), policy(2_000_000, "03-21", "12-31")],
+    [waived("03-17", "03-18")],
+  )
+  tick(tab)
+  expect lists(tab) == Lists {
+    for_job: [
+      "Liability: Covers $2,000,000, but $5,000,000 is needed. The lower amount applies to Jan 1 – Dec 31, 2027. We've waived this for Mar 17 – Mar 18, 2027 only.",
+    ],
+  }
+}
