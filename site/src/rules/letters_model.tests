@@ -101,13 +101,20 @@ data ShortDay { need: Need, day: Day, held: money.Amount?, dates: Text, is_waive
 
 fn is_in(span: Span, day: Int) -> Bool { span.first <= day <= span.last }
 
+fn held_on(day: Int, supplier: Supplier, need: Need) -> money.Amount? {
+  supplier.documents
+    .filter(it => it.requirement == need.requirement and is_in(it.span, day))
+    .map(it => it.amount)
+    .max()
+}
+
 fn short_days(supplier: Supplier, needed: [Need], span: Span) -> List<ShortDay> {
   var found = List<ShortDay>()
   for need in needed {
     sent = supplier.documents.filter(it => it.requirement == need.requirement)
     waivers = supplier.waivers.filter(it => it.requirement == need.requirement)
     for day in span.first..=span.last {
-      held = sent.filter(it => is_in(it.span, day)).map(it => it.amount).max()
+      held = held_on(day, supplier, need)
       if held is some(amount) and amount >= need.minimum { continue }
       dates = if held is none { nearest_dates(sent.map(it => it.span), day) } else { "" }
       is_waived = waivers.any(it => is_in(it.span, day))
@@ -159,7 +166,8 @@ fn line_for(one: ShortDay, included: [ShortDay], supplier: Supplier) -> Text {
   var line = "- {one.need.requirement}"
   if one.held is some(amount) {
     line.add(": Covers {money.show(amount)}, but {needed} is needed.")
-    if from > today { line.add(" That applies from {wording.date(from)}.") }
+    runs = runs_around(included, supplier).map(it => wording.dates(it))
+    line.add(" The lower amount applies to {runs.join(" and ")}.")
   } else {
     if one.need.minimum > 0 { line.add(" (at least {needed})") }
     line.add(": {one.dates}")
@@ -171,6 +179,19 @@ fn line_for(one: ShortDay, included: [ShortDay], supplier: Supplier) -> Text {
   }
 
   line
+}
+
+// Walks the calendar both ways from each short day, for as long as the same amount is held.
+fn runs_around(included: [ShortDay], supplier: Supplier) -> List<Span> {
+  var runs = List<Span>()
+  for one in included.sorted_by(it => it.day) {
+    var first = one.day, last = one.day
+    while held_on(first - 1, supplier, one.need) == one.held { first -= 1 }
+    while held_on(last + 1, supplier, one.need) == one.held { last += 1 }
+    if not runs.has(days(first, last)) { runs.push(days(first, last)) }
+  }
+
+  runs
 }
 
 // "Only" is true if every day from here on that's excused has its waiver named.
