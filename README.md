@@ -34,9 +34,6 @@ The last 50 changes can be undone, until you reload or another tab makes a chang
 
 Each of these has been tried, and no rule or claim forbids it.
 
-1. **Should a message say when a shortfall ends?** A firm with $900,000 for ten more days, whose
-   $1,000,000 renewal is on file, is told "Covers $900,000, but $1,000,000 is needed", and may think
-   that the renewal was lost. "That applies from" gives only a first day. It could give both.
 2. **Should an item under the job say that it's owed anyway?** When the job and the usual needs have
    the same gap, it's listed only under "For that job we need". A firm that turns the job down may
    ignore it. It could go under the routine heading, or say so.
@@ -68,6 +65,10 @@ Each of these has been tried, and no rule or claim forbids it.
    at any depth, or lacks a `needs`, a `minimum` or a supplier's `checklists`, which gives its usual
    needs. There's no checksum, so a backup that's been repaired by hand restores, whatever its
    spacing or its order of fields, and **a wrong digit can't be caught**.
+7. An item for a policy that's too small goes on "The lower amount applies to …". That gives each
+   whole unbroken run of days on which the amount is the most in force, and which has a day of the
+   item's gaps, routine or the ticked job's. Each comes once, earliest first. A run may span several
+   documents, and isn't cut short by today, the notice, the job or a waiver.
 
 SPEC.md leaves these open, so they're choices that the owner may want to change:
 
@@ -120,6 +121,10 @@ proved never to panic, and nothing is proved of the screens.
   doesn't cover the wording of a cause, a date or an amount, what follows the cause in an item, or
   the text around the two lists. For a policy that's too small, both amounts are part of the cause's
   wording, and so are only tested.
+- **A lower amount's days** (shortfalls.stet, rule 7). On each day of a run that amount is the most
+  in force, and it isn't on the day before or after. The runs are in order and apart. Each has a day
+  of the given gaps, and none of their days at that amount is left out. Picking an item's gaps, and
+  writing the runs into it, are only tested.
 - **A supplier's state in the list** (reminders.stet) is *Incomplete* exactly when a usual need has
   neither a sufficient document nor a waiver today, and *On a waiver* when some lack a document today
   and all of those are waived. It's *In order* exactly when the supplier routinely owes nothing.
@@ -145,9 +150,9 @@ before, and don't check it again. They're refused if the saved register isn't th
   job and dates to the rules. There are no verdicts while a job's date can't be read.
 - That the messages have a job only while it's ticked (rule 4). Two tabs are used at random, and
   compared with a model after each step.
-- A message's words, which heading each list is under, and the dates in "That applies from" and
-  "We've waived this for". Both lists are compared, word for word, with a model that goes through
-  generated papers a day at a time.
+- A message's words, which heading each list is under, and the dates in "We've waived this for".
+  Both lists are compared, word for word, with a model that goes through generated papers a day at
+  a time.
 - That a stretch is as long as it can be.
 - That a change is refused only when it doesn't fit, and that what's saved reads back the same.
 - That a backup's fields are checked (rule 6). Each is tried misspelled, missing and moved.

@@ -78,7 +78,7 @@ spec fn is_true_cause(cause: Cause, supplier: Supplier, need: Need, span: Span) 
   }
 }
 
-spec fn is_most_held(amount: Amount, supplier: Supplier, need: Need, day: Int) -> Bool {
+pub spec fn is_most_held(amount: Amount, supplier: Supplier, need: Need, day: Int) -> Bool {
   supplier.documents.any(it => is_in_force(it, need, day) and it.amount == amount)
     and not supplier.documents.any(it => is_in_force(it, need, day) and it.amount > amount)
 }

@@ -4,6 +4,7 @@ import ./gaps { Gap }
 import ./money
 import ./register { Register }
 import ./reminders { Reminder, owes }
+import ./shortfalls
 import ./spans { Day, Span }
 import ./suppliers { Supplier }
 import ./wording
@@ -105,9 +106,9 @@ fn itemize(reminder: Reminder, book: Register, today: Day) -> Items {
 
   claim has_no_repeats(result.for_job) and has_no_repeats(result.routine)
 
-  for_job = distinct(reminder.for_job.map(gap => item(gap, reminder, book, today)))
+  for_job = distinct(one_of_each(reminder.for_job).map(gap => item(gap, reminder, book, today)))
   remaining = reminder.routine.filter(gap => not reminder.for_job.any(it => are_alike(it, gap)))
-  routine = distinct(remaining.map(gap => item(gap, reminder, book, today)))
+  routine = distinct(one_of_each(remaining).map(gap => item(gap, reminder, book, today)))
   Items { for_job, routine }
 }
 
@@ -135,24 +136,37 @@ spec fn has_no_repeats(texts: [Text]) -> Bool {
 // Two amounts are two items, since a firm that turns down a $5M job still owes its usual $2M.
 fn are_alike(gap: Gap, other: Gap) -> Bool { gap.cause == other.cause and gap.need == other.need }
 
-// One cause makes several gaps if a waiver cuts it up. Each of those gets the same words here, so
-// the letter has them once.
+// One cause makes several gaps if a waiver or a renewal cuts it up, and one item speaks for them
+// all.
+fn one_of_each(found: [Gap]) -> List<Gap> {
+  claim every gap in found { result.any(it => are_alike(it, gap)) }
+  claim every gap in result { found.has(gap) }
+
+  var kept = List<Gap>()
+  for gap in found {
+    if not kept.any(it => are_alike(it, gap)) { kept.push(gap) }
+  }
+
+  kept
+}
+
 fn item(gap: Gap, reminder: Reminder, book: Register, today: Day) -> Text {
   claim asks(result, gap, book, today)
 
   alike = (reminder.for_job + reminder.routine).filter(it => are_alike(gap, it))
-  from = alike.map(it => it.span.first).min() else panic("the gap is one of the reminder's")
   var text = "- {book.requirement(gap.need.requirement).name}"
   if gap.need.minimum > 0 and gap.cause is not :too_low(_) {
     text.add(" (at least {money.show(gap.need.minimum)})")
   }
 
   text.add(": {wording.cause(gap, today)}")
-  if gap.cause is :too_low(_) and from > today {
-    text.add(" That applies from {wording.date(from)}.")
+  if gap.cause is :too_low(held) {
+    runs = shortfalls.runs_through(alike, held, reminder.supplier, gap.need)
+    text.add(" The lower amount applies to {runs.map(wording.dates).join(" and ")}.")
   }
 
   if alike.any(it => it.waiver is not none) {
+    from = alike.map(it => it.span.first).min() else panic("the gap is one of the reminder's")
     waived = waived_dates(reminder.supplier, gap.need.requirement, min(from, today))
     text.add(" We've waived this for {waived.join(" and ")} only.")
   }

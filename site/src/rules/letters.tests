@@ -26,7 +26,20 @@ test "a document that expires on the notice's last day is listed, and a day late
 test "a renewal that's on file ends the chase, unless it's for too little" {
   expect items_for(firm([liability(0, 9), liability(10, 99)])).is_empty()
   expect items_for(firm([liability(0, 9), liability(10, 99, 900_000)])) == [
-    "General liability: Covers $900,000, but $1,000,000 is needed. That applies from Jan 11, 1970.",
+    "General liability: Covers $900,000, but $1,000,000 is needed. The lower amount applies to Jan 11 – Apr 10, 1970.",
+  ]
+}
+
+test "a lower amount's run is broken by a day with more, less or nothing" {
+  between = each([liability(10, 10, 900_001)], [liability(10, 10, 899_999)], [liability(-9, -9)])
+  found = items_for(firm([liability(11, 99, 900_000), liability(-5, 9, 900_000)] + between))
+  expect found[0]
+    == "General liability: Covers $900,000, but $1,000,000 is needed. The lower amount applies to Dec 27, 1969 – Jan 10, 1970 and Jan 12 – Apr 10, 1970."
+}
+
+test "a lower amount can run from the first day of the calendar to the last" {
+  expect items_for(firm([liability(-719_528, 2_932_896, 1)])) == [
+    "General liability: Covers $1, but $1,000,000 is needed. The lower amount applies to Jan 1, 0 – Dec 31, 9999.",
   ]
 }
 
@@ -59,7 +72,7 @@ test "a large policy that ends over a sufficient one is only chased for a job th
   expect all_items(book, Job { work: "odd-jobs", site: "office", span: days(5, 20) }).is_empty()
   expect all_items(book, Job { work: "odd-jobs", site: "lab", span: days(5, 10) }).is_empty()
 
-  chased = "- General liability: Covers $1,000,000, but $5,000,000 is needed. That applies from Jan 12, 1970."
+  chased = "- General liability: Covers $1,000,000, but $5,000,000 is needed. The lower amount applies to Jan 12 – Apr 10, 1970."
   expect all_items(book, Job { work: "odd-jobs", site: "lab", span: days(5, 11) }) == [chased]
 
   // Once the lab is a usual site, the smaller policy is no longer sufficient.
@@ -104,12 +117,12 @@ test "a policy that's too small today isn't said to be enough until the job star
   reminder = reminders.for_one(roofer, book.checklists, reminders.days_ahead(0, 30), job)
   letter = write(reminder, book, job, 0)
   expect letter.body.lines().filter(it => it.contains("liability")) == [
-    "- General liability: Covers $1,000,000, but $5,000,000 is needed. That applies from Jan 15, 1970.",
-    "- General liability: Covers $1,000,000, but $2,000,000 is needed.",
+    "- General liability: Covers $1,000,000, but $5,000,000 is needed. The lower amount applies to Jan 1 – Apr 10, 1970.",
+    "- General liability: Covers $1,000,000, but $2,000,000 is needed. The lower amount applies to Jan 1 – Apr 10, 1970.",
   ]
 }
 
-test "a job that needs more doesn't hide the usual amount, or take its date" {
+test "a job that needs more doesn't hide the usual amount" {
   roofer = Supplier {
     ..firm([liability(0, 4, 2_000_000), liability(5, 400)]),
     checklists: ["roofing"],
@@ -118,8 +131,8 @@ test "a job that needs more doesn't hide the usual amount, or take its date" {
   book = Register { ..sample.as_of(0), suppliers: [roofer] }
   job = Job { work: "roofing", site: "lab", span: days(160, 165) }
   expect all_items(book, job).filter(it => it.contains("liability")) == [
-    "- General liability: Covers $1,000,000, but $5,000,000 is needed. That applies from Jun 10, 1970.",
-    "- General liability: Covers $1,000,000, but $2,000,000 is needed. That applies from Jan 6, 1970.",
+    "- General liability: Covers $1,000,000, but $5,000,000 is needed. The lower amount applies to Jan 6, 1970 – Feb 5, 1971.",
+    "- General liability: Covers $1,000,000, but $2,000,000 is needed. The lower amount applies to Jan 6, 1970 – Feb 5, 1971.",
   ]
 }
 

@@ -6,6 +6,9 @@ pub type Day = time.DayNumber
 // Both ends are included, so a policy that ends on the 20th covers the 20th.
 pub data Span { first: Day, last: Day } where first <= last
 
+// Every day that a Date can be.
+pub const all_time = Span { first: -719_528, last: 2_932_896 }
+
 // Returns none if the dates are the wrong way round.
 pub fn Span.between(first: Date, last: Date) -> Span? {
   (from, to) = (first.day_number(), last.day_number())
@@ -13,6 +16,8 @@ pub fn Span.between(first: Date, last: Date) -> Span? {
 }
 
 pub fn Span.has(self, day: Int) -> Bool { @first <= day <= @last }
+
+pub fn Span.overlaps(self, other: Span) -> Bool { @first <= other.last and other.first <= @last }
 
 pub fn Span.day_count(self) -> Int { Int(@last) - @first + 1 }
 
