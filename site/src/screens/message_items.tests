@@ -52,14 +52,19 @@ test "a shortfall of one day names that day" {
   }
 }
 
-test "a shortfall in the proposed job is only named once that's ticked" {
+// One is in the days ahead, and the other is in the proposed job.
+fn open_with_two_shortfalls() -> BrowserTab {
   tab = open_with_ash(
     [policy(1_000_000, "01-01", "12-31"), policy(5_000_000, "03-06", "04-29")],
     usual_site: "lab",
   )
   tab.type("Job ends", "2027-05-05")
   tab.type("Job starts", "2027-04-25")
-  expect lists(tab) == Lists {
+  tab
+}
+
+test "a shortfall in the proposed job isn't named while that's unticked" {
+  expect lists(open_with_two_shortfalls()) == Lists {
     routine: [
       "Liability: Covers $1,000,000, but $5,000,000 is needed. The lower amount applies to Jan 1 – Mar 5, 2027.",
     ],
@@ -75,6 +80,16 @@ test "a shortfall runs on through a renewal and a waiver, and past the job" {
   expect lists(tab) == Lists {
     for_job: [
       "Liability: Covers $2,000,000, but $5,000,000 is needed. The lower amount applies to Jan 1 – Dec 31, 2027. We've waived this for Mar 17 – Mar 18, 2027 only.",
+    ],
+  }
+}
+
+test "an item under the job says so if it's owed anyway, and has the days of both" {
+  tab = open_with_two_shortfalls()
+  tick(tab)
+  expect lists(tab) == Lists {
+    for_job: [
+      "Liability: Covers $1,000,000, but $5,000,000 is needed. The lower amount applies to Jan 1 – Mar 5, 2027 and Apr 30 – Dec 31, 2027. We need this even without that job.",
     ],
   }
 }
