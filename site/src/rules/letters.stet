@@ -93,9 +93,12 @@ fn itemize(reminder: Reminder, book: Register, today: Day) -> Items {
     is_under_job(gap, reminder) or result.routine.any(line => asks(line, gap, book, today))
   }
 
-  // Whatever the job, a supplier is told of all that it routinely owes, at the routine amount.
+  // Whatever the job, a supplier is told of all that it routinely owes, at the routine amount, and
+  // can't take any of it for something that only the job needs.
   claim every gap in reminder.routine {
-    (result.for_job + result.routine).any(line => asks(line, gap, book, today))
+    result.routine.any(line => asks(line, gap, book, today)) or any line in result.for_job {
+      asks(line, gap, book, today) and line.ends_with(" We need this even without that job.")
+    }
   }
 
   // No line is made up, or comes twice in its list.

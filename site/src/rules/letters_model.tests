@@ -71,12 +71,9 @@ fn compare(papers: [Paper], minimums: Minimums, job_days: Span?) {
   has_license = supplier.documents.any(it => it.requirement == "license" and is_in(it.span, today))
   routine = short_days(supplier, if has_license { [usual, license] } else { [usual] }, ahead)
   for_job = job_days.map(span => short_days(supplier, [at_site, license], span)) else []
-  job_lines = lines_for(for_job, for_job + routine, supplier)
-  routine_lines = lines_for(
-    routine.filter(one => not for_job.any(it => is_same_item(it, one))),
-    for_job + routine,
-    supplier,
-  )
+  job_lines = lines_for(for_job, routine, supplier)
+  routine_lines =
+    lines_for(routine.filter(one => not for_job.any(it => is_same_item(it, one))), [], supplier)
 
   job = job_days.map(span => Job { work: "light", site: "site", span })
   written = letters.write_all(book, reminders.days_ahead(today, notice_days), job)
@@ -150,11 +147,18 @@ fn is_same_item(one: ShortDay, other: ShortDay) -> Bool {
   (one.need, one.held, one.dates) == (other.need, other.held, other.dates)
 }
 
-fn lines_for(listed: [ShortDay], all: [ShortDay], supplier: Supplier) -> List<Text> {
+// A line also speaks for the days in `owed_anyway` that have the same thing wrong, and then says
+// so.
+fn lines_for(listed: [ShortDay], owed_anyway: [ShortDay], supplier: Supplier) -> List<Text> {
   var lines = List<Text>()
   for at, one in listed {
     if listed[..at].any(it => is_same_item(it, one)) { continue }
-    lines.push(line_for(one, all.filter(it => is_same_item(one, it)), supplier))
+    var line = line_for(one, (listed + owed_anyway).filter(it => is_same_item(one, it)), supplier)
+    if owed_anyway.any(it => is_same_item(one, it)) {
+      line.add(" We need this even without that job.")
+    }
+
+    lines.push(line)
   }
 
   lines
