@@ -34,9 +34,6 @@ The last 50 changes can be undone, until you reload or another tab makes a chang
 
 Each of these has been tried, and no rule or claim forbids it.
 
-2. **Should an item under the job say that it's owed anyway?** When the job and the usual needs have
-   the same gap, it's listed only under "For that job we need". A firm that turns the job down may
-   ignore it. It could go under the routine heading, or say so.
 3. **Should a message warn that the next policy is too small?** "The next doesn't start until" names
    the next document whatever its amount, which isn't mentioned until it starts in the days ahead.
 4. **Should a job that's over be kept out of the messages?** It can be ticked like any other, and
@@ -59,7 +56,8 @@ Each of these has been tried, and no rule or claim forbids it.
      screens. Each tab has its own, and in a newly opened tab the box is unticked. A tab that the
      browser duplicates or restores starts with the job and the choice that the original had.
 5. Ticked or not, each message lists all that the supplier routinely owes. If the job has the same
-   gap for the same amount, it's listed once, under the job. Two amounts are two items.
+   gap for the same amount, it's listed once, under the job, and ends "We need this even without
+   that job." No other item says so. Two amounts are two items.
 6. A misspelled or missing field never weakens a requirement, and whatever the page itself wrote
    still opens. A backup is refused, and a saved register is unreadable, if it has an unknown field
    at any depth, or lacks a `needs`, a `minimum` or a supplier's `checklists`, which gives its usual
@@ -117,10 +115,11 @@ proved never to panic, and nothing is proved of the screens.
   enough to catch a document that ends on the notice's last day.
 - **Messages** (letters.stet, rule 5). Each supplier with such a gap gets exactly one message, and no
   other supplier gets one. Its text has an item with each gap's paperwork, needed amount and cause.
-  Every item is for a gap, none comes twice in its list, and the count of them is right. The proof
-  doesn't cover the wording of a cause, a date or an amount, what follows the cause in an item, or
-  the text around the two lists. For a policy that's too small, both amounts are part of the cause's
-  wording, and so are only tested.
+  Every item is for a gap, none comes twice in its list, and the count of them is right. Each
+  routine gap is in the routine list, or in an item that ends "We need this even without that job."
+  The proof doesn't cover the wording of a cause, a date or an amount, anything else that follows
+  the cause, or the text around the two lists. For a policy that's too small, both amounts are part
+  of the cause's wording, and so are only tested.
 - **A lower amount's days** (shortfalls.stet, rule 7). On each day of a run that amount is the most
   in force, and it isn't on the day before or after. The runs are in order and apart. Each has a day
   of the given gaps, and none of their days at that amount is left out. Picking an item's gaps, and

@@ -155,6 +155,9 @@ fn one_of_each(found: [Gap]) -> List<Gap> {
 
 fn item(gap: Gap, reminder: Reminder, book: Register, today: Day) -> Text {
   claim asks(result, gap, book, today)
+  claim if reminder.for_job.has(gap) and reminder.routine.any(it => are_alike(gap, it)) {
+    result.ends_with(" We need this even without that job.")
+  }
 
   alike = (reminder.for_job + reminder.routine).filter(it => are_alike(gap, it))
   var text = "- {book.requirement(gap.need.requirement).name}"
@@ -172,6 +175,11 @@ fn item(gap: Gap, reminder: Reminder, book: Register, today: Day) -> Text {
     from = alike.map(it => it.span.first).min() else panic("the gap is one of the reminder's")
     waived = waived_dates(reminder.supplier, gap.need.requirement, min(from, today))
     text.add(" We've waived this for {waived.join(" and ")} only.")
+  }
+
+  if reminder.for_job.any(it => are_alike(gap, it))
+      and reminder.routine.any(it => are_alike(gap, it)) {
+    text.add(" We need this even without that job.")
   }
 
   text

@@ -69,7 +69,7 @@ test "a message has the job's gaps and then the routine ones, with nothing said 
 
     We're considering Saffron Table for Catering at Maple Street School, Mar 15 – Mar 26, 2027. For that job we need:
 
-    - Background check: Nothing is on file. We've waived this for Feb 24 – Apr 15, 2027 only.
+    - Background check: Nothing is on file. We've waived this for Feb 24 – Apr 15, 2027 only. We need this even without that job.
 
     To keep Saffron Table up to date on our register, we also need:
 
