@@ -93,3 +93,28 @@ test "an item under the job says so if it's owed anyway, and has the days of bot
     ],
   }
 }
+
+test "a renewal that's late and too small is said to be both, before the other sentences" {
+  tab = open_with_ash(
+    [policy(1_000_000, "01-01", "03-11"), policy(500_000, "04-10", "12-31")],
+    [waived("03-12", "03-20")],
+  )
+  tab.type("Site", "Office")
+  tick(tab)
+  expect lists(tab) == Lists {
+    for_job: [
+      "Liability (at least $1,000,000): Expires on Mar 11, 2027, and the next doesn't start until Apr 10, 2027. That policy covers only $500,000. We've waived this for Mar 12 – Mar 20, 2027 only. We need this even without that job.",
+    ],
+  }
+}
+
+test "the largest policy on the first day is measured against each item's own amount" {
+  tab = open_with_ash([policy(500_000, "04-10", "12-31"), policy(1_000_000, "04-10", "12-31")])
+  tick(tab)
+  expect lists(tab) == Lists {
+    for_job: [
+      "Liability (at least $5,000,000): Doesn't start until Apr 10, 2027. That policy covers only $1,000,000.",
+    ],
+    routine: ["Liability (at least $1,000,000): Doesn't start until Apr 10, 2027."],
+  }
+}
