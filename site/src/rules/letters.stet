@@ -1,6 +1,6 @@
 // Puts a reminder into words.
 import ./clearance { Job }
-import ./gaps { Gap }
+import ./gaps { Gap, is_most_held }
 import ./money
 import ./register { Register }
 import ./reminders { Reminder, owes }
@@ -157,6 +157,15 @@ fn item(gap: Gap, reminder: Reminder, book: Register, today: Day) -> Text {
   claim asks(result, gap, book, today)
   claim if reminder.for_job.has(gap) and reminder.routine.any(it => are_alike(gap, it)) {
     result.ends_with(" We need this even without that job.")
+  }
+
+  // A firm isn't left to think that an earlier start would do, if the amount wouldn't.
+  claim if gap.cause is :starts_late(day) | :lapse(_, day) {
+    every amount: money.Amount {
+      if is_most_held(amount, reminder.supplier, gap.need, day) and amount < gap.need.minimum {
+        result.contains(" That policy covers only {money.show(amount)}.")
+      }
+    }
   }
 
   alike = (reminder.for_job + reminder.routine).filter(it => are_alike(gap, it))

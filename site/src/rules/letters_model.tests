@@ -175,6 +175,11 @@ fn line_for(one: ShortDay, included: [ShortDay], supplier: Supplier) -> Text {
   } else {
     if one.need.minimum > 0 { line.add(" (at least {needed})") }
     line.add(": {one.dates}")
+    for day in one.day..=24 {
+      next = held_on(day, supplier, one.need) else continue
+      if next < one.need.minimum { line.add(" That policy covers only {money.show(next)}.") }
+      break
+    }
   }
 
   if included.any(it => it.is_waived) {
