@@ -34,8 +34,6 @@ The last 50 changes can be undone, until you reload or another tab makes a chang
 
 Each of these has been tried, and no rule or claim forbids it.
 
-3. **Should a message warn that the next policy is too small?** "The next doesn't start until" names
-   the next document whatever its amount, which isn't mentioned until it starts in the days ahead.
 4. **Should a job that's over be kept out of the messages?** It can be ticked like any other, and
    firms are then asked for cover on days that have passed.
 
@@ -67,6 +65,11 @@ Each of these has been tried, and no rule or claim forbids it.
    whole unbroken run of days on which the amount is the most in force, and which has a day of the
    item's gaps, routine or the ticked job's. Each comes once, earliest first. A run may span several
    documents, and isn't cut short by today, the notice, the job or a waiver.
+8. If an item names the day that a document starts, and the most in force on that day is less than
+   the item needs, it goes on "That policy covers only …", with that amount. That's so even if the
+   small policy has an item of its own.
+9. An item's sentences come in this order: the cause, the lower amount or the small policy, the
+   waivers, and what's owed anyway. The other screens don't have those after the cause.
 
 SPEC.md leaves these open, so they're choices that the owner may want to change:
 
@@ -117,9 +120,10 @@ proved never to panic, and nothing is proved of the screens.
   other supplier gets one. Its text has an item with each gap's paperwork, needed amount and cause.
   Every item is for a gap, none comes twice in its list, and the count of them is right. Each
   routine gap is in the routine list, or in an item that ends "We need this even without that job."
-  The proof doesn't cover the wording of a cause, a date or an amount, anything else that follows
-  the cause, or the text around the two lists. For a policy that's too small, both amounts are part
-  of the cause's wording, and so are only tested.
+  The line that's written for a gap has "That policy covers only …" whenever rule 8 calls for it.
+  The proof doesn't cover that other items lack those two sentences, the order of an item's
+  sentences, the wording of a cause, a date or an amount, or the text around the two lists. For a
+  policy that's too small, both amounts are part of the cause's wording, and so are only tested.
 - **A lower amount's days** (shortfalls.stet, rule 7). On each day of a run that amount is the most
   in force, and it isn't on the day before or after. The runs are in order and apart. Each has a day
   of the given gaps, and none of their days at that amount is left out. Picking an item's gaps, and

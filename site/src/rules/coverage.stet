@@ -106,7 +106,7 @@ fn stretch_from(supplier: Supplier, need: Need, span: Span) -> Stretch {
 }
 
 // Policies that overlap aren't added up. One of them has to be enough by itself.
-fn standing_on(supplier: Supplier, need: Need, day: Day) -> Standing {
+pub fn standing_on(supplier: Supplier, need: Need, day: Day) -> Standing {
   claim holds_on(result, supplier, need, day)
 
   document = supplier.documents

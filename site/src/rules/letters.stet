@@ -178,6 +178,8 @@ fn item(gap: Gap, reminder: Reminder, book: Register, today: Day) -> Text {
   if gap.cause is :too_low(held) {
     runs = shortfalls.runs_through(alike, held, reminder.supplier, gap.need)
     text.add(" The lower amount applies to {runs.map(wording.dates).join(" and ")}.")
+  } else if shortfalls.small_next_policy(gap, reminder.supplier) is some(amount) {
+    text.add(" That policy covers only {money.show(amount)}.")
   }
 
   if alike.any(it => it.waiver is not none) {

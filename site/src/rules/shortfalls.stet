@@ -1,10 +1,17 @@
-// The days on which a supplier holds too small an amount, however far they run past its gaps.
+// What a message says of amounts that are too small, which may lie outside the days of its gaps.
 import ./coverage
 import ./gaps { Gap, is_most_held }
 import ./money { Amount }
 import ./needs { Need }
 import ./spans { Span }
 import ./suppliers { Supplier }
+
+// The most that's in force on the day that cover starts after the gap, if that's too little.
+pub fn small_next_policy(gap: Gap, supplier: Supplier) -> Amount? {
+  :starts_late(day) | :lapse(_, day) = gap.cause else return none
+  largest = try coverage.standing_on(supplier, gap.need, day).document
+  if largest.amount < gap.need.minimum { largest.amount } else { none }
+}
 
 // Of the runs of days on which `held` is the most in force, returns those that have a gap's day.
 pub fn runs_through(found: [Gap], held: Amount, supplier: Supplier, need: Need) -> List<Span> {
@@ -28,7 +35,7 @@ pub fn runs_through(found: [Gap], held: Amount, supplier: Supplier, need: Need) 
 }
 
 // The amount is the most in force on each day of the run, and isn't on the day before or after it.
-pub spec fn is_whole_run(run: Span, held: Amount, supplier: Supplier, need: Need) -> Bool {
+spec fn is_whole_run(run: Span, held: Amount, supplier: Supplier, need: Need) -> Bool {
   not is_most_held(held, supplier, need, run.first - 1)
     and not is_most_held(held, supplier, need, run.last + 1)
     and every day in run.first..=run.last { is_most_held(held, supplier, need, day) }
