@@ -30,13 +30,6 @@ The last 50 changes can be undone, until you reload or another tab makes a chang
 - If the saved register can't be read, the sample stands in for it. Its text can be downloaded from
   the warning, or from the menu once something has been saved over it.
 
-## Questions for the owner
-
-Each of these has been tried, and no rule or claim forbids it.
-
-4. **Should a job that's over be kept out of the messages?** It can be ticked like any other, and
-   firms are then asked for cover on days that have passed.
-
 ## The rules
 
 1. A supplier is **cleared** only if every day of the job is covered. Consecutive documents may share the span.
@@ -49,6 +42,7 @@ Each of these has been tried, and no rule or claim forbids it.
    - The box is ticked only while the job on show is the one that was last ticked. Any other job
      shows it unticked, however the job came to change. Going back to the ticked job shows it ticked
      again, and unticking forgets that job.
+   - A job that's over can be ticked, since an audit needs certificates for finished work.
    - Renaming the work or the site, or changing what they need, doesn't make it another job.
    - Ticked or unticked, the choice lasts through a reload, even on a later day, and a visit to other
      screens. Each tab has its own, and in a newly opened tab the box is unticked. A tab that the
@@ -70,6 +64,9 @@ Each of these has been tried, and no rule or claim forbids it.
    small policy has an item of its own.
 9. An item's sentences come in this order: the cause, the lower amount or the small policy, the
    waivers, and what's owed anyway. The other screens don't have those after the cause.
+10. An item says "We've waived this for … only" if a day of its gap is excused. It then names every
+    waiver of that requirement that isn't over, leaving out just those that ended before both today
+    and the gap.
 
 SPEC.md leaves these open, so they're choices that the owner may want to change:
 
@@ -87,8 +84,6 @@ SPEC.md leaves these open, so they're choices that the owner may want to change:
   it at once or runs on beside it. So nothing is said of a $5,000,000 policy that ends in 10 days,
   over a $1,000,000 one that runs on and meets the usual needs, unless a ticked job needs the
   larger amount after that.
-- An item says "We've waived this for … only" if a day of its gap is excused. It then names each
-  waiver of that requirement, apart from those that ended before both today and the gap.
 - Amounts are in whole dollars, and "today" is the date on the reader's device.
 
 ## What's proved

@@ -118,3 +118,15 @@ test "the largest policy on the first day is measured against each item's own am
     routine: ["Liability (at least $1,000,000): Doesn't start until Apr 10, 2027."],
   }
 }
+
+test "a job that's over can be ticked, and its days are asked for" {
+  tab = open_with_ash([policy(1_000_000, "01-01", "01-31"), policy(5_000_000, "02-01", "12-31")])
+  tab.type("Job starts", "2027-01-25")
+  tab.type("Job ends", "2027-02-05")
+  tick(tab)
+  expect lists(tab) == Lists {
+    for_job: [
+      "Liability: Covers $1,000,000, but $5,000,000 is needed. The lower amount applies to Jan 1 – Jan 31, 2027.",
+    ],
+  }
+}

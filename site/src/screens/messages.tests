@@ -175,6 +175,14 @@ test "each tab has its own choice" {
   expect_first_job(first)
 }
 
+// A browser duplicates or restores a tab by giving the new one the old one's storage.
+test "a duplicated or restored tab keeps its job and its tick" {
+  (original, duplicate) = (open_ticked(), open_tab("/messages"))
+  duplicate.store(:tab, "job", original.stored(:tab, "job"))
+  duplicate.reload()
+  expect_first_job(duplicate)
+}
+
 test "a job that was saved with no choice opens unticked" {
   tab = open_tab("/messages")
   tab.store(
