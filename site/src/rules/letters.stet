@@ -112,6 +112,10 @@ fn itemize(reminder: Reminder, book: Register, today: Day) -> Items {
   for_job = distinct(one_of_each(reminder.for_job).map(gap => item(gap, reminder, book, today)))
   remaining = reminder.routine.filter(gap => not reminder.for_job.any(it => are_alike(it, gap)))
   routine = distinct(one_of_each(remaining).map(gap => item(gap, reminder, book, today)))
+
+  // Gaps that are alike ask for the same, so one's line does for the others.
+  prove every gap in one_of_each(remaining) { routine.any(line => asks(line, gap, book, today)) }
+
   Items { for_job, routine }
 }
 

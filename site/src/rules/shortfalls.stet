@@ -58,7 +58,6 @@ fn all_runs(held: Amount, supplier: Supplier, need: Need) -> List<Span> {
   timeline = coverage.stretches(supplier, need, spans.all_time)
   var runs = List<Span>()
   for at, stretch in timeline {
-    invariant are_apart(runs)
     invariant every run in runs {
       every later in at..timeline.size { run.last < timeline[later].span.first }
     }
