@@ -15,8 +15,10 @@ A first visit shows a sample. Choose **Start your own** to empty it.
 
 - **Job check.** Choose the work, the site and the dates. Suppliers are sorted into cleared, waived
   and blocked, each with a timeline. Every gap is named, and can be filled or waived on the spot.
+  **Book** hires a cleared or waived firm, under an order number.
+- **Bookings** watches the cover of each job that's booked. Its link shows how many are at risk.
 - **Overview** does that for every kind of work at every site, to show where you have nobody.
-- **Suppliers** has each firm's details, documents, waivers and year ahead.
+- **Suppliers** has each firm's details, documents, waivers, bookings and year ahead.
 - **Requirements** has the sorts of paperwork, and what every job, each kind of work and each site needs.
 - **Messages** drafts one message for each supplier with something missing or about to expire. Copy
   it, or open it in your mail program. The page sends nothing itself.
@@ -38,7 +40,7 @@ The last 50 changes can be undone, until you reload or another tab makes a chang
    excused is **waived**, and one with any other gap is **blocked**.
 4. No message, whether shown, copied or opened in mail, names a job or asks for anything on its
    account unless staff ticked **Include the proposed job** for that very job: its work, its site and
-   both dates.
+   both dates. The one exception is the firm's own bookings (rule 14).
    - The box is ticked only while the job on show is the one that was last ticked. Any other job
      shows it unticked, however the job came to change. Going back to the ticked job shows it ticked
      again, and unticking forgets that job.
@@ -47,9 +49,9 @@ The last 50 changes can be undone, until you reload or another tab makes a chang
    - Ticked or unticked, the choice lasts through a reload, even on a later day, and a visit to other
      screens. Each tab has its own, and in a newly opened tab the box is unticked. A tab that the
      browser duplicates or restores starts with the job and the choice that the original had.
-5. Ticked or not, each message lists all that the supplier routinely owes. If the job has the same
-   gap for the same amount, it's listed once, under the job, and ends "We need this even without
-   that job." No other item says so. Two amounts are two items.
+5. Ticked or not, each message lists all that the supplier routinely owes. If a job, booked or
+   ticked, has the same gap for the same amount, it leaves the routine list. Under each job that has
+   it, it ends "We need this even without that job." No other item says so. Two amounts are two items.
 6. A misspelled or missing field never weakens a requirement, and whatever the page itself wrote
    still opens. A backup is refused, and a saved register is unreadable, if it has an unknown field
    at any depth, or lacks a `needs`, a `minimum` or a supplier's `checklists`, which gives its usual
@@ -57,7 +59,7 @@ The last 50 changes can be undone, until you reload or another tab makes a chang
    spacing or its order of fields, and **a wrong digit can't be caught**.
 7. An item for a policy that's too small goes on "The lower amount applies to …". That gives each
    whole unbroken run of days on which the amount is the most in force, and which has a day of the
-   item's gaps, routine or the ticked job's. Each comes once, earliest first. A run may span several
+   item's gaps, routine or its own job's. Each comes once, earliest first. A run may span several
    documents, and isn't cut short by today, the notice, the job or a waiver.
 8. If an item names the day that a document starts, and the most in force on that day is less than
    the item needs, it goes on "That policy covers only …", with that amount. That's so even if the
@@ -67,6 +69,29 @@ The last 50 changes can be undone, until you reload or another tab makes a chang
 10. An item says "We've waived this for … only" if a day of its gap is excused. It then names every
     waiver of that requirement that isn't over, leaving out just those that ended before both today
     and the gap.
+11. A booking has an order number, a supplier, a kind of work, a site and dates. The number is
+    trimmed, can't be blank, and may be shared. Past and overlapping jobs may be booked, but a firm
+    never has the very same job twice. Only the number and the dates can be changed.
+12. **Saving a booking never adds a day on which the firm is blocked,** or any day while it isn't
+    listed for the work. The days that the booking already has aren't checked again.
+13. A booking is judged by its remaining days, from today on, under the register as it is now.
+    - It's **At risk** if the firm is blocked on one of them, however that came about, or isn't
+      listed for the work. Otherwise it's **On a waiver** if one is waived, and else **Covered**.
+      Once its last day has passed, it's **Finished**, whatever its cover.
+    - A group goes by first day, and then as they were booked, but Finished is reversed.
+    - Bookings change no verdict, no square of the overview and no supplier's state.
+14. **A message omits no gap in its firm's remaining booked days,** waived or not and however far
+    off, **and never mentions another firm's booking.**
+    - Each booking with such a gap has a list. They come first, by first day and then as booked,
+      then the ticked job, and then the routine list.
+    - A list is worded from its own gaps and the routine ones. Two jobs with the same gap both list
+      it, and both count as items.
+    - Ticking a job that the firm has booked gives it one list, as a booking, for all of the job's
+      days, even if it's over.
+15. A supplier, kind of work or site that any booking names can't be deleted. No other change is
+    refused for putting a booking at risk.
+16. A register or a backup with no `bookings` opens with none. It's damaged if a booking is
+    repeated, has a blank order number, or names a work, site or supplier that isn't there.
 
 SPEC.md leaves these open, so they're choices that the owner may want to change:
 
@@ -77,13 +102,15 @@ SPEC.md leaves these open, so they're choices that the owner may want to change:
 - A job has one kind of work. Only suppliers listed for that work are considered, at any site. If
   nothing is required, they're all cleared, and the job check warns of that.
 - A message covers the supplier's usual needs, which are those of every job, of its own work and of
-  its usual sites, and the proposed job if that's ticked. "About to expire" means within 30 days,
-  which can be changed. Any other sort of paperwork that it holds today is chased only if one of
-  those days would have no document of that sort, of any amount.
+  its usual sites, its bookings, and the proposed job if that's ticked. "About to expire" means
+  within 30 days, which can be changed. Any other sort of paperwork that it holds today is chased
+  only if one of those days would have no document of that sort, of any amount.
 - **A document that expires is in no message if it leaves no gap,** because a sufficient one follows
   it at once or runs on beside it. So nothing is said of a $5,000,000 policy that ends in 10 days,
-  over a $1,000,000 one that runs on and meets the usual needs, unless a ticked job needs the
-  larger amount after that.
+  over a $1,000,000 one that runs on and meets the usual needs, unless a booked or ticked job needs
+  the larger amount after that.
+- A firm's card on the job check says "Booked: …" even once it's blocked. A booking whose firm is no
+  longer listed for the work still has its gaps chased, and its card stops saying so once it's Finished.
 - Amounts are in whole dollars, and "today" is the date on the reader's device.
 
 ## What's proved
