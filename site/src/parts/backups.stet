@@ -96,7 +96,7 @@ fn start_empty() { replace_with(Register.empty(), "an empty one") }
 action replace_with(other: Register, what: Text) {
   skip if running
 
-  detail = "All of its suppliers, documents and requirements will go."
+  detail = "All of its suppliers, documents, requirements and bookings will go."
   if await dialog.confirm(
     "Replace this register with {what}?",
     detail,

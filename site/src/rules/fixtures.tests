@@ -1,4 +1,6 @@
 // Short ways to write paperwork, for the tests of the rules.
+import ./bookings { Booking }
+import ./clearance { Job }
 import ./money { Amount }
 import ./spans { Day, Span }
 import ./suppliers { Document, Supplier, Waiver }
@@ -21,6 +23,11 @@ pub fn waiver(requirement: Str, span: Span) -> Waiver {
 
 pub fn firm(documents: [Document], waivers: [Waiver] = []) -> Supplier {
   Supplier { id: "acme", name: "Acme", documents, waivers }
+}
+
+// A booking for roofing, whose id is its order number.
+pub fn booking(order: Str, supplier: Str, site: Str, span: Span) -> Booking {
+  Booking { id: order, order, supplier, job: Job { work: "roofing", site, span } }
 }
 
 // Generated paperwork has so few values that it often touches and overlaps.

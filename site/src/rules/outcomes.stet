@@ -69,6 +69,7 @@ pub spec fn has_details(was: Register, typed: Supplier, now: Register) -> Bool {
 // A requirement takes with it just the needs, documents and waivers that name it.
 pub spec fn lacks_requirement(was: Register, id: Id, now: Register) -> Bool {
   now.is_sample == was.is_sample
+    and now.bookings == was.bookings
     and now.requirements == was.requirements.filter(it => it.id != id)
     and now.checklists == was.checklists.map(checklist => Checklist {
       ..checklist,

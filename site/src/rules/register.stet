@@ -1,14 +1,19 @@
 // Everything that the office keeps, and the changes that staff can make to it.
 import json { Json }
+import unicode
+import ./bookings { Booking }
+import ./clearance { Job }
 import ./money { Amount }
 import ./needs { Checklist, Id, Requirement, Scope }
 import ./outcomes { has_details, is_outcome, lacks_checklist, lacks_requirement }
 import ./suppliers { Document, Supplier, Waiver }
 
+// The bookings are in the order that they were made.
 pub data Register {
   requirements: List<Requirement>,
   checklists: List<Checklist>,
   suppliers: List<Supplier>,
+  bookings: List<Booking> = [],
   is_sample: Bool = false,
 }
 
@@ -181,7 +186,13 @@ spec fn names_nothing_deleted(book: Register) -> Bool {
     every need in checklist.needs { has_requirement(book, need.requirement) }
   }
 
-  needs_exist and every supplier in book.suppliers {
+  booked_exist = every booking in book.bookings {
+    book.suppliers.any(it => it.id == booking.supplier)
+      and book.checklists.any(it => it.id == booking.job.work and it.scope == :work)
+      and book.checklists.any(it => it.id == booking.job.site and it.scope == :site)
+  }
+
+  needs_exist and booked_exist and every supplier in book.suppliers {
     supplier.documents.all(it => has_requirement(book, it.requirement))
       and supplier.waivers.all(it => has_requirement(book, it.requirement))
       and every id in supplier.checklists { book.checklists.any(it => it.id == id) }
@@ -192,7 +203,8 @@ spec fn has_requirement(book: Register, id: Str) -> Bool {
   book.requirements.any(it => it.id == id)
 }
 
-// Whether ids are unique, whatever is named exists, and no certificate has an amount.
+// Whether ids are unique, whatever is named exists, no certificate has an amount, and each booking
+// has an order number and a job that its firm has only once.
 pub fn Register.is_consistent(self) -> Bool {
   claim if result { names_nothing_deleted(self) }
 
@@ -202,6 +214,7 @@ pub fn Register.is_consistent(self) -> Bool {
     and @checklists_for(:every_job).size == 1
     and @checklists.all(it => @fits_checklist(it))
     and @suppliers.all(it => @fits_supplier(it))
+    and @fits_bookings()
 }
 
 fn Register.fits_checklist(self, checklist: Checklist) -> Bool {
@@ -216,6 +229,19 @@ fn Register.fits_supplier(self, supplier: Supplier) -> Bool {
     and supplier.checklists.all(id => @checklists.any(it => it.id == id))
     and supplier.documents.all(it => @fits(it.requirement, it.amount))
     and supplier.waivers.all(it => @fits(it.requirement, 0))
+}
+
+fn Register.fits_bookings(self) -> Bool {
+  firms = Set.of(@suppliers.map(it => it.id))
+  are_ids(@bookings.map(it => it.id))
+    and Set.of(@bookings.map(it => (it.supplier, it.job))).size == @bookings.size
+    and @bookings.all(it => firms.has(it.supplier) and @fits_job(it.job))
+    and @bookings.all(it => not unicode.trim(it.order).is_empty())
+}
+
+fn Register.fits_job(self, job: Job) -> Bool {
+  @checklists.any(it => it.id == job.work and it.scope == :work)
+    and @checklists.any(it => it.id == job.site and it.scope == :site)
 }
 
 fn Register.fits(self, requirement: Str, amount: Amount) -> Bool {

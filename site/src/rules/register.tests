@@ -1,4 +1,4 @@
-import ./fixtures { Few, Level, Sort, days, document, waiver }
+import ./fixtures { Few, Level, Sort, booking, days, document, waiver }
 import ./needs { Need }
 import ./sample
 import ./spans
@@ -24,7 +24,7 @@ test "a damaged backup isn't read" {
   expect Register.parse(saved.replace(right, wrong)) is none
 }
 
-// This is how the page has always written a backup. Each default is in it somewhere.
+// This is how the page wrote a backup before it had bookings. Each default is in it somewhere.
 const early_backup = `{"requirements":[{"id":"r","name":"Permit","kind":"certificate"}],`
   + `"checklists":[{"id":"every-job","scope":"every_job","name":"Every job","needs":[]},`
   + `{"id":"c","scope":"site","name":"Yard","needs":[{"requirement":"r","minimum":0}]}],`
@@ -38,7 +38,8 @@ test "an early backup still opens, even if an editor has spelled its values anot
     early_backup.replace(`"email":""`, `"email":null`),
     early_backup.replace(`"minimum":0`, `"minimum":0.0`),
   )
-  expect Register.parse(text).map(book => json.encode(book)) == early_backup
+  expect Register.parse(text).map(book => json.encode(book))
+    == early_backup.replace(`"is_sample"`, `"bookings":[],"is_sample"`)
 }
 
 expect Register.parse(each("", `{}`, "[]")) is none
@@ -75,6 +76,32 @@ test "a backup with a repeated or blank id isn't read, wherever the id is" {
     5 => book.suppliers[2].waivers.push(book.suppliers[2].waivers[0])
     6 => book.suppliers.push(book.suppliers[0])
     else => book.suppliers[2].id = ""
+  }
+
+  expect Register.parse(json.encode(book)) is none
+}
+
+fn booked_office() -> Register {
+  made = [booking("1", "summit", "lab", days(1, 2)), booking("2", "copper", "lab", days(1, 2))]
+  Register { ..office(), bookings: made }
+}
+
+test "bookings read back, even if they share an order number or their firms are blocked" {
+  var book = booked_office()
+  book.bookings[1].order = "1"
+  expect Register.parse(json.encode(book)) == book
+}
+
+test "a booking that's repeated, has no order number or names what isn't there isn't read" {
+  var book = booked_office()
+  edit damaged = book.bookings[1]
+  match each(0..=5) {
+    0 => damaged.id = each("1", "")
+    1 => damaged.supplier = "summit"
+    2 => damaged.order = each("", "  ", "\u{a0}")
+    3 => damaged.supplier = "gone"
+    4 => damaged.job.work = each("gone", "lab", "every-job")
+    else => damaged.job.site = each("gone", "roofing", "every-job")
   }
 
   expect Register.parse(json.encode(book)) is none

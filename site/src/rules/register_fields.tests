@@ -1,13 +1,18 @@
 // Damages a saved register one field at a time. The fields are found by walking its JSON, so one
 // that's added later is tried too.
 import json { Node, Tree }
+import ./fixtures { booking, days }
 import ./register { Register }
 import ./sample
 
 // Ironwood has a waiver, so this has every sort of record.
 fn office() -> Register {
   book = sample.as_of(20_000)
-  Register { ..book, suppliers: book.suppliers.filter(it => it.id == "ironwood") }
+  Register {
+    ..book,
+    suppliers: book.suppliers.filter(it => it.id == "ironwood"),
+    bookings: [booking("PO-1", "ironwood", "lab", days(1, 2))],
+  }
 }
 
 fn saved() -> Tree { json.parse(json.encode(office())).tree() }
@@ -43,9 +48,10 @@ test "a misspelled field is refused at any depth, in place of the right one or b
   }
 }
 
-// Without one of these, all that's asked of each supplier is the same, and it holds no more.
+// Without one of these, all that's asked of each supplier is the same, and it holds no more. An
+// older register has no `bookings`.
 const harmless: List<Text> = [
-  "is_sample", "contact", "email", "documents", "amount", "reference", "waivers",
+  "is_sample", "contact", "email", "documents", "amount", "reference", "waivers", "bookings",
 ]
 
 test "a field can be left out just if that weakens no requirement" {
