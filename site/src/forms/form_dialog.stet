@@ -3,7 +3,7 @@ import router
 import widgets/dialog
 import ../office { Overtaken }
 import ../rules/drafts { Mistake }
-import ../rules/register { Change, Outdated, Register }
+import ../rules/register { Change, Outdated, Refused, Register }
 
 // `on.save` is given the register as it was when the form opened.
 pub view FormDialog(
@@ -40,6 +40,7 @@ pub fn submit(news: Str, seen: Register, read_form: fn() -> Change fails Mistake
   change = read_form() catch mistake { return mistake.message }
   office.make(change, news, seen) catch refusal {
     reason = match refusal {
+      Refused(rule) => return rule.message
       Outdated(_) => "something that it names was deleted in another tab."
       Overtaken(_) => "another tab has changed or deleted it. Cancel to see how it stands now."
     }

@@ -66,6 +66,15 @@ spec fn has_unexcused_gap(supplier: Supplier, checklists: [Checklist], job: Job)
   }
 }
 
+// On that day, one of the job's needs has neither a sufficient document nor a waiver.
+pub spec fn is_blocked_on(supplier: Supplier, checklists: [Checklist], job: Job, day: Int) -> Bool {
+  any checklist in checklists {
+    applies(checklist, job) and any need in checklist.needs {
+      not is_documented(supplier, need, day) and not is_excused(supplier, need, day)
+    }
+  }
+}
+
 // There's one finding for each need, in the same order, and each is that need's timeline.
 spec fn are_findings_of(
   findings: [Finding],

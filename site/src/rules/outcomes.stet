@@ -18,6 +18,8 @@ pub spec fn is_outcome(was: Register, change: Change, now: Register) -> Bool {
       after == Supplier { ..before, waivers: after.waivers }
         and is_put(before.waivers, waiver, after.waivers, it => it.id)
     })
+    :put_booking(booking) => now == Register { ..was, bookings: now.bookings }
+      and is_put(was.bookings, booking, now.bookings, it => it.id)
     :remove_requirement(id) => lacks_requirement(was, id, now)
     :remove_checklist(id) => lacks_checklist(was, id, now)
     :remove_supplier(id) => now
@@ -28,6 +30,8 @@ pub spec fn is_outcome(was: Register, change: Change, now: Register) -> Bool {
     :remove_waiver(owner, id) => changes_one_supplier(was, owner, now, (before, after) => {
       after == Supplier { ..before, waivers: before.waivers.filter(it => it.id != id) }
     })
+    :remove_booking(id) => now
+      == Register { ..was, bookings: was.bookings.filter(it => it.id != id) }
     :replace_all(other) => now == other
     :adopt_sample => now == Register { ..was, is_sample: false }
   }

@@ -1,8 +1,8 @@
 // Everything that the office keeps, and the changes that staff can make to it.
 import json { Json }
 import unicode
-import ./bookings { Booking }
-import ./clearance { Job }
+import ./bookings { Booking, was_booked }
+import ./clearance { Job, is_blocked_on }
 import ./money { Amount }
 import ./needs { Checklist, Id, Requirement, Scope }
 import ./outcomes { has_details, is_outcome, lacks_checklist, lacks_requirement }
@@ -73,16 +73,21 @@ pub type Change =
   | put_details(Supplier)
   | put_document(supplier: Id, document: Document)
   | put_waiver(supplier: Id, waiver: Waiver)
+  | put_booking(Booking)
   | remove_requirement(Id)
   | remove_checklist(Id)
   | remove_supplier(Id)
   | remove_document(supplier: Id, document: Id)
   | remove_waiver(supplier: Id, waiver: Id)
+  | remove_booking(Id)
   | replace_all(Register)
   | adopt_sample
 
 // The change names something that isn't there, as when another tab has just deleted it.
 pub data Outdated {}
+
+// The change would break a rule about bookings.
+pub data Refused { message: Text }
 
 // Returns the register as it is after the change.
 pub fn Register.after(self, change: Change) -> Register {
@@ -90,10 +95,54 @@ pub fn Register.after(self, change: Change) -> Register {
   claim if succeeds { is_outcome(self, change, result) }
   claim if succeeds { names_nothing_deleted(result) }
 
+  // Saving a booking never adds a day on which the firm is blocked, or isn't listed for the work.
+  claim if succeeds and change is :put_booking(booking) { adds_only_usable_days(self, booking) }
+
+  @check(change)
   var next = self
   next.apply(change)
   if not next.is_consistent() { fail Outdated {} }
   next
+}
+
+spec fn adds_only_usable_days(book: Register, booking: Booking) -> Bool {
+  firm = book.suppliers.first_where(it => it.id == booking.supplier) else return false
+  job = booking.job
+  every day in job.span.first..=job.span.last {
+    was_booked(booking, book.bookings, day)
+      or (firm.checklists.has(job.work) and not is_blocked_on(firm, book.checklists, job, day))
+  }
+}
+
+// Fails if the change is a booking that can't be made, or deletes something that a booking names.
+pub fn Register.check(self, change: Change) {
+  match change {
+    :put_booking(booking) => @check_booking(booking)
+    :remove_supplier(id) if @bookings.any(it => it.supplier == id) =>
+      fail has_bookings(@on_file(id).name)
+    :remove_checklist(id) if @bookings.any(it => it.job.work == id or it.job.site == id) =>
+      fail has_bookings(@checklist(id).name)
+    else => {}
+  }
+}
+
+fn has_bookings(name: Str) -> Refused {
+  Refused { message: "{name} has bookings. Delete those first." }
+}
+
+fn Register.check_booking(self, booking: Booking) {
+  claim if succeeds { adds_only_usable_days(self, booking) }
+
+  firm = @supplier(booking.supplier) else fail Outdated {}
+  if not @fits_job(booking.job) { fail Outdated {} }
+  if not bookings.may_use(firm, @checklists, booking.job, booking.added_days(@bookings)) {
+    fail Refused { message: "{firm.name} may not be used on those dates." }
+  }
+
+  twin = @bookings.first_where(
+    it => it.id != booking.id and it.supplier == firm.id and it.job == booking.job
+  ) else return
+  fail Refused { message: "{firm.name} is already booked for that job (order {twin.order})." }
 }
 
 // Whether the record that the change would put isn't as it was in `seen`. A form puts a whole
@@ -115,6 +164,7 @@ fn Register.put_back(self, change: Change) -> Change? {
       :put_document(owner, try @supplier(owner)?.documents.first_where(it => it.id == new.id))
     :put_waiver(owner, new) =>
       :put_waiver(owner, try @supplier(owner)?.waivers.first_where(it => it.id == new.id))
+    :put_booking(new) => :put_booking(try @bookings.first_where(it => it.id == new.id))
     else => none
   }
 }
@@ -128,11 +178,13 @@ fn Register.apply(edit self, change: Change) {
     :put_details(supplier) => @put_details(supplier)
     :put_document(owner, document) => put(edit @on_file(owner).documents, document, it => it.id)
     :put_waiver(owner, waiver) => put(edit @on_file(owner).waivers, waiver, it => it.id)
+    :put_booking(booking) => put(edit @bookings, booking, it => it.id)
     :remove_requirement(id) => @remove_requirement(id)
     :remove_checklist(id) => @remove_checklist(id)
     :remove_supplier(id) => @suppliers.retain(it => it.id != id)
     :remove_document(owner, id) => @on_file(owner).documents.retain(it => it.id != id)
     :remove_waiver(owner, id) => @on_file(owner).waivers.retain(it => it.id != id)
+    :remove_booking(id) => @bookings.retain(it => it.id != id)
     :replace_all(other) => self = other
     :adopt_sample => @is_sample = false
   }

@@ -19,6 +19,24 @@ pub fn Span.has(self, day: Int) -> Bool { @first <= day <= @last }
 
 pub fn Span.overlaps(self, other: Span) -> Bool { @first <= other.last and other.first <= @last }
 
+// The days before `other` and the days after it, of those that this has.
+pub fn Span.without(self, other: Span) -> List<Span> {
+  claim every day: Int {
+    result.any(it => it.has(day)) == (@has(day) and not other.has(day))
+  }
+
+  var parts = List<Span>()
+  if @first < other.first {
+    parts.push(Span { first: @first, last: min(@last, other.first - 1) })
+  }
+
+  if other.last < @last {
+    parts.push(Span { first: max(@first, other.last + 1), last: @last })
+  }
+
+  parts
+}
+
 pub fn Span.day_count(self) -> Int { Int(@last) - @first + 1 }
 
 pub fn Span.first_date(self) -> Date { Date.from_day_number(@first) }

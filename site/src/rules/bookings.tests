@@ -1,0 +1,127 @@
+// Compares bookings with a model that goes through a supplier's papers a day at a time.
+import ./fixtures { Few, Level, booking, days, document, firm, waiver }
+import ./needs { Need, Requirement }
+import ./register { Outdated, Refused, Register }
+
+// A policy or a waiver, within days 0 to 24.
+data Cover { start: Few, length: Few, amount: Level, is_waiver: Bool }
+
+// Acme may do roofing. The lab needs $1 of liability, and the office needs nothing.
+fn office(covers: [Cover], made: [Booking], is_listed: Bool = true) -> Register {
+  var acme = Supplier { ..firm([]), checklists: if is_listed { ["roofing"] } else { [] } }
+  for at, cover in covers {
+    span = days(cover.start, cover.start + cover.length)
+    if cover.is_waiver {
+      acme.waivers.push(suppliers.Waiver { ..waiver("liability", span), id: "{at}" })
+    } else {
+      acme.documents.push(suppliers.Document {
+        ..document("liability", span, cover.amount),
+        id: "{at}",
+      })
+    }
+  }
+
+  Register {
+    requirements: [Requirement { id: "liability", name: "Liability", kind: :insurance }],
+    checklists: Register.empty().checklists + [
+      Checklist { id: "roofing", scope: :work, name: "Roofing" },
+      Checklist {
+        id: "lab",
+        scope: :site,
+        name: "Lab",
+        needs: [Need { requirement: "liability", minimum: 1 }],
+      },
+      Checklist { id: "office", scope: :site, name: "Office" },
+    ],
+    suppliers: [Supplier { id: "birch", name: "Birch", checklists: ["roofing"] }, acme],
+    bookings: made,
+  }
+}
+
+fn verdict_at_lab(covers: [Cover], day: Int) -> Verdict {
+  in_force = covers.filter(it => it.start <= day <= it.start + it.length)
+  if in_force.any(it => not it.is_waiver and it.amount >= 1) { return :cleared }
+  if in_force.any(it => it.is_waiver) { :waived } else { :blocked }
+}
+
+fn at_lab(order: Str, start: Few, length: Few) -> Booking {
+  booking(order, "acme", "lab", days(start, start + length))
+}
+
+test "a booking is refused just if it adds a day on which the firm can't be used" (
+  covers: List<Cover>,
+  was: (Few, Level)?,
+  is_listed: Bool,
+) {
+  earlier = was.map(((start, length)) => at_lab("1", start, length))
+  book = office(covers, if earlier is some(made) { [made] } else { [] }, is_listed)
+  for start in 0..=12 {
+    for length in 0..=4 {
+      wanted = at_lab("1", start, length)
+      var is_fair = true
+      for day in start..=start + length {
+        if earlier is some(made) and made.job.span.first <= day <= made.job.span.last { continue }
+        if not is_listed or verdict_at_lab(covers, day) == :blocked { is_fair = false }
+      }
+
+      if is_fair {
+        expect book.after(:put_booking(wanted)).bookings == [wanted]
+      } else {
+        expect book.after(:put_booking(wanted)) fails Refused {
+          message: "Acme may not be used on those dates.",
+        }
+      }
+    }
+  }
+}
+
+test "days aren't let off because another booking has them, or they were for another site or firm" {
+  other = each(
+    booking("2", "acme", "lab", days(0, 9)),
+    booking("1", "acme", "office", days(0, 9)),
+    booking("1", "birch", "lab", days(0, 9)),
+  )
+  expect office([], [other]).after(:put_booking(at_lab("1", 1, 2))) fails Refused { .. }
+}
+
+test "a firm never has the very same job twice, but may have one that overlaps" {
+  book = office([], [booking("1", "acme", "office", days(1, 5))])
+  expect book.after(:put_booking(booking("2", "acme", "office", days(1, 5)))) fails Refused {
+    message: "Acme is already booked for that job (order 1).",
+  }
+
+  fair =
+    each(booking("2", "acme", "office", days(1, 4)), booking("2", "birch", "office", days(1, 5)))
+  expect book.after(:put_booking(Booking { ..fair, order: "1" })).bookings.size == 2
+}
+
+test "what a booking names can't be deleted until the booking is, nor booked afterward" {
+  made = booking("1", "acme", "office", days(1, 5))
+  book = office([], [made])
+  (change, name) = each(
+    (register.Change.remove_supplier("acme"), "Acme"),
+    (register.Change.remove_checklist("roofing"), "Roofing"),
+    (register.Change.remove_checklist("office"), "Office"),
+  )
+  expect book.after(change) fails Refused { message: "{name} has bookings. Delete those first." }
+  emptied = book.after(:remove_booking("1")).after(change)
+  expect emptied.after(:put_booking(made)) fails Outdated {}
+}
+
+test "no other change is refused for putting a booking at risk" {
+  policy = Cover { start: 0, length: 4, amount: 1, is_waiver: false }
+  book = office([policy, Cover { ..policy, start: 5, is_waiver: true }], [at_lab("1", 0, 9)])
+  changes: List<register.Change> = [
+    :remove_document("acme", "0"),
+    :remove_waiver("acme", "1"),
+    :put_details(firm([])),
+    :put_checklist(Checklist {
+      ..book.checklist("lab"),
+      needs: [Need { requirement: "liability", minimum: 2 }],
+    }),
+    :remove_requirement("liability"),
+    :remove_checklist("office"),
+    :remove_supplier("birch"),
+  ]
+  for change in changes { expect book.after(change).bookings == book.bookings }
+}
