@@ -5,6 +5,7 @@ import widgets/dialog
 import widgets/shortcuts { Command }
 import widgets/toasts
 import widgets/tooltips
+import ./forms/booking_form { BookingForm }
 import ./forms/paperwork { PaperworkForms }
 import ./office
 import ./parts/backups { Banner, RegisterMenu }
@@ -54,6 +55,7 @@ pub view Frame(children: view()) {
       children()
     </main>
     <PaperworkForms/>
+    <BookingForm/>
     <dialog.ConfirmDialog/>
     <toasts.ToastList/>
     <tooltips.Tooltips/>

@@ -5,7 +5,7 @@ import extra/undo
 import widgets/dialog
 import widgets/toasts
 import ./calendar
-import ./rules/register { Change, Register }
+import ./rules/register { Change, Refused, Register }
 import ./rules/sample
 
 const storage_key = "register"
@@ -68,8 +68,17 @@ pub fn make(change: Change, news: Str, seen: read Register? = none) {
 pub action remove(change: Change, name: Text, detail: Text = "") {
   skip if running
 
-  if await dialog.confirm("Delete {name}?", detail, accept: "Delete", is_destructive: true) {
-    make(change, "Deleted {name}.") catch _ { toasts.show("That was deleted in another tab.") }
+  {
+    // There's no use in asking about something that can't be deleted.
+    @book.check(change)
+    if await dialog.confirm("Delete {name}?", detail, accept: "Delete", is_destructive: true) {
+      make(change, "Deleted {name}.")
+    }
+  } catch refusal {
+    match refusal {
+      Refused(rule) => toasts.show(rule.message)
+      else => toasts.show("That was deleted in another tab.")
+    }
   }
 }
 

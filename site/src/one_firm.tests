@@ -16,6 +16,12 @@ pub fn open_with_ash(
   waivers: [Waiver] = [],
   usual_site: Str = "office",
 ) -> BrowserTab {
+  open_with([
+    Supplier { id: "ash", name: "Ash", checklists: ["roofing", usual_site], documents, waivers },
+  ])
+}
+
+pub fn open_with(firms: [Supplier]) -> BrowserTab {
   book = Register {
     requirements: [Requirement { id: "liability", name: "Liability", kind: :insurance }],
     checklists: [
@@ -24,9 +30,7 @@ pub fn open_with_ash(
       Checklist { id: "lab", scope: :site, name: "Lab", needs: [liability(5_000_000)] },
       Checklist { id: "office", scope: :site, name: "Office" },
     ],
-    suppliers: [
-      Supplier { id: "ash", name: "Ash", checklists: ["roofing", usual_site], documents, waivers },
-    ],
+    suppliers: firms,
   }
 
   tab = open_tab("/")

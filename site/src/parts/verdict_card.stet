@@ -1,6 +1,7 @@
 // One supplier's card on the job check, which names each of its gaps.
 import avatar { Avatar }
 import ../calendar
+import ../forms/booking_form
 import ../forms/paperwork
 import ../office
 import ../rules/clearance { Assessment, Job }
@@ -9,7 +10,8 @@ import ../rules/suppliers { Supplier }
 import ../rules/wording
 import ./timeline { Timeline }
 
-pub view VerdictCard(assessment: Assessment, job: Job) {
+// There's an `order` if the supplier is booked for this very job.
+pub view VerdictCard(assessment: Assessment, job: Job, order: Str?) {
   live supplier = assessment.supplier
   live found = gaps.find(@supplier, job.needs(office.book.checklists), job.span)
 
@@ -24,6 +26,19 @@ pub view VerdictCard(assessment: Assessment, job: Job) {
     </Timeline>
     for gap in @found key (gap.need.requirement, gap.span.first) {
       <GapNote supplier={@supplier} gap={gap}/>
+    }
+    if order is some(number) {
+      <footer><p class="status primary">"Booked: {number}"</p></footer>
+    } else if assessment.verdict != :blocked {
+      <footer class="screen-only">
+        <button
+          class="small"
+          aria-label="Book {@supplier.name}"
+          on.click={booking_form.book(@supplier, job)}
+        >
+          "Book"
+        </button>
+      </footer>
     }
   </article>
 }

@@ -2,6 +2,8 @@
 import email { Email }
 import time { Date }
 import unicode
+import ./bookings { Booking }
+import ./clearance { Job }
 import ./money { Amount }
 import ./needs { Checklist, Id, Need, Requirement, Scope }
 import ./register { Register }
@@ -66,6 +68,25 @@ pub fn WaiverDraft.finish(self, book: Register) -> Waiver {
     span: span_of(@first, @last),
     reason: filled(@reason, "Give a reason for the waiver."),
     approver: filled(@approver, "Say who approved the waiver."),
+  }
+}
+
+pub data BookingDraft { original: Booking, order: Text, first: Date?, last: Date? }
+
+pub fn BookingDraft.of(booking: Booking) -> BookingDraft {
+  BookingDraft {
+    original: booking,
+    order: booking.order,
+    first: booking.job.span.first_date(),
+    last: booking.job.span.last_date(),
+  }
+}
+
+pub fn BookingDraft.finish(self) -> Booking {
+  Booking {
+    ..@original,
+    order: filled(@order, "Give an order number."),
+    job: Job { ..@original.job, span: span_of(@first, @last) },
   }
 }
 

@@ -116,6 +116,9 @@ view Board(job: Job) {
 }
 
 view Group(verdict: Verdict, job: Job, members: [Assessment]) {
+  live orders =
+    Map.of(office.book.bookings.filter(it => it.job == job), it => (it.supplier, it.order))
+
   <div class="group" role="group" aria-label={verdict.label} data-verdict={verdict}>
     <header>
       match verdict {
@@ -127,7 +130,9 @@ view Group(verdict: Verdict, job: Job, members: [Assessment]) {
       <small>{meaning(verdict)}</small>
       <span class="count">"{members.size}"</span>
     </header>
-    for member in members key member.supplier.id { <VerdictCard assessment={member} job={job}/> }
+    for member in members key member.supplier.id {
+      <VerdictCard assessment={member} job={job} order={@orders.get(member.supplier.id)}/>
+    }
     if members.is_empty() { <p class="nobody">"Nobody is {verdict.name}."</p> }
   </div>
 }

@@ -1,0 +1,49 @@
+// The form for a booking. It's drawn by the frame, since the card that opens it may move to another
+// column meanwhile.
+import page
+import ../office
+import ../rules/clearance { Job }
+import ../rules/drafts { BookingDraft }
+import ../rules/bookings { Booking }
+import ../rules/letters
+import ../rules/register { Register }
+import ../rules/suppliers { Supplier }
+import ./form_dialog { FormDialog, submit }
+
+// The words are chosen as it opens, since another tab may then delete what they name.
+data Form { title: Text, subject: Text, start: BookingDraft }
+
+var open: Form? = none
+
+pub fn book(supplier: Supplier, job: Job) {
+  @open = Form {
+    title: "Book {supplier.name}",
+    subject: letters.job_title(job, office.book),
+    start: BookingDraft.of(Booking { id: page.uuid(), order: "", supplier: supplier.id, job }),
+  }
+}
+
+pub view BookingForm() {
+  if @open is some(form) { <Fields form={form}/> }
+}
+
+view Fields(form: Form) {
+  var draft = form.start
+  var problem: Text? = none
+
+  fn save(seen: Register) {
+    @problem = submit("Saved the booking.", seen, () => :put_booking(@draft.finish()))
+    if @problem is none { @open = none }
+  }
+
+  <FormDialog
+    title={form.title}
+    problem={@problem}
+    is_edited={@draft != form.start}
+    on.save={save(value)}
+    on.close={@open = none}
+  >
+    <p class="muted">{form.subject}</p>
+    <label>"Order number" <input value={edit @draft.order}/></label>
+  </FormDialog>
+}
