@@ -125,3 +125,36 @@ test "no other change is refused for putting a booking at risk" {
   ]
   for change in changes { expect book.after(change).bookings == book.bookings }
 }
+
+test "each booking is in the group that its remaining days call for, and in its place" (
+  covers: List<Cover>,
+  dates: List<(Few, Level)>,
+  today: Few,
+  is_listed: Bool,
+) {
+  made = List.filled_by(dates.size, at => at_lab("{at}", dates[at].0, dates[at].1))
+  book = office(covers, made, is_listed)
+  watched = watch(made, book.suppliers, book.checklists, today)
+  for outlook in Outlook.all {
+    var expected = List<Booking>()
+    for first in 0..=12 {
+      for one in made.filter(it => it.job.span.first == first) {
+        if outlook_at_lab(covers, is_listed, one.job.span, today) != outlook { continue }
+        if outlook == :finished { expected.insert(0, one) } else { expected.push(one) }
+      }
+    }
+
+    expect group(watched, outlook) == expected
+  }
+}
+
+fn outlook_at_lab(covers: [Cover], is_listed: Bool, span: Span, today: Day) -> Outlook {
+  var left = List<Verdict>()
+  for day in span.first..=span.last {
+    if day >= today { left.push(verdict_at_lab(covers, day)) }
+  }
+
+  if left.is_empty() { return :finished }
+  if left.has(:blocked) or not is_listed { return :at_risk }
+  if left.has(:waived) { :waived } else { :covered }
+}
