@@ -17,6 +17,17 @@ h1, h2, h3, p, li { overflow-wrap: anywhere; }
 .brand { font-family: var(--font-heading); font-size: 1.15rem; }
 .pair { display: grid; grid-template-columns: repeat(2, minmax(0, 1fr)); gap: 0.75rem; }
 
+.board {
+  display: grid;
+  grid-template-columns: repeat(3, minmax(0, 1fr));
+  align-items: start;
+  gap: 1.25rem;
+}
+
+@media (width < 62rem) {
+  .board { grid-template-columns: minmax(0, 1fr); }
+}
+
 @media print {
   body { background: none; }
   .screen-only { display: none; }

@@ -1,6 +1,7 @@
 // A register that decides which suppliers may be used for which work at which site.
 import calls { CallError }
 import ./frame { Frame }
+import ./screens/booking_list
 import ./screens/job_check
 import ./screens/messages
 import ./screens/overview

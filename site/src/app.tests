@@ -3,7 +3,7 @@ import test_tabs { css, open_tab }
 with test_tabs
 
 const screens: List<Text> = [
-  "/", "/overview", "/suppliers", "/suppliers/saffron", "/requirements", "/messages",
+  "/", "/bookings", "/overview", "/suppliers", "/suppliers/saffron", "/requirements", "/messages",
 ]
 
 test "every screen fits a phone and a tablet" {
@@ -11,7 +11,7 @@ test "every screen fits a phone and a tablet" {
   tab = open_tab("/")
   for screen in screens {
     tab.visit(screen)
-    for width in [360, 770] {
+    for width in [360, 770, 960, 1120] {
       tab.resize(width, 800)
       expect not tab.overflows_horizontally(css("html"))
     }

@@ -14,6 +14,7 @@ type Step = back | forward
 
 pub view Frame(children: view()) {
   live section = router.segments().first() else ""
+  live at_risk = office.watched.count(it => it.outlook == :at_risk)
   live commands = [
     Command { id: Step.back, label: "Undo", keys: "mod+z" },
     Command { id: Step.forward, label: "Redo", keys: "mod+shift+z" },
@@ -30,10 +31,20 @@ pub view Frame(children: view()) {
 
   <div class="shell" on.keydown={press(event)}>
     <header>
-      <a class="brand" href="/"><Icon name={icons.stamp}/>"Supplier Register"</a>
+      <a class="brand" href="/" aria-label="Supplier Register"><Icon name={icons.stamp}/><span>"Supplier Register"</span></a>
       <nav>
         <a href="/" aria-current={if @section == "" { "page" }}>
           <Icon name={icons.clipboard_check}/>"Job check"
+        </a>
+        <a
+          href="/bookings"
+          aria-label={if @at_risk > 0 { "Bookings, {@at_risk} at risk" }}
+          aria-current={if @section == "bookings" { "page" }}
+        >
+          <Icon name={icons.calendar_check}/>"Bookings"
+          if @at_risk > 0 {
+            <span class="badge" data-tip="{@at_risk} at risk">"{@at_risk}"</span>
+          }
         </a>
         <a href="/overview" aria-current={if @section == "overview" { "page" }}>
           <Icon name={icons.layout_grid}/>"Overview"

@@ -5,6 +5,7 @@ import extra/undo
 import widgets/dialog
 import widgets/toasts
 import ./calendar
+import ./rules/bookings
 import ./rules/register { Change, Refused, Register }
 import ./rules/sample
 
@@ -31,6 +32,7 @@ var history = undo.History<Register>.new(max_steps: 50)
 pub live book = @saved.value
 pub live kinds_of_work = @book.checklists_for(:work)
 pub live sites = @book.checklists_for(:site)
+pub live watched = bookings.watch(@book.bookings, @book.suppliers, @book.checklists, calendar.today)
 pub live can_undo = @history.can_undo()
 pub live can_redo = @history.can_redo()
 pub live has_save_failed = @saved.has_failed

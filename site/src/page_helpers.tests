@@ -68,3 +68,14 @@ pub fn fill_in(form: Form, text: Str) -> BrowserTab {
 pub fn saved_json(tab: BrowserTab) -> Text {
   tab.stored(:unsent, "register") else panic("the register isn't saved")
 }
+
+pub fn from_menu(tab: BrowserTab, item: Str) {
+  tab.click("Backups and more")
+  tab.click(item)
+}
+
+pub fn drop_backup(tab: BrowserTab, contents: [u8]) {
+  from_menu(tab, "Restore a backup")
+  tab.add_file("backup.json", "application/json", contents)
+  tab.drop_files(css(".drop-zone"), ["backup.json"])
+}

@@ -33,6 +33,46 @@ pub fn open_booked() -> BrowserTab {
   tab
 }
 
+// Then its $5M policy is cut short, to end on June 10.
+pub fn open_at_risk() -> BrowserTab {
+  tab = open_booked()
+  redate_policy(tab, "$5,000,000", "01-01", "06-10")
+  tab
+}
+
+// Instead, Ash is booked at the Lab from February 22, as PO-1 until today and PO-2 until yesterday.
+pub fn open_on_old_jobs() -> BrowserTab {
+  tab = open_on_june_job()
+  for (order, last) in [("PO-1", "03-01"), ("PO-2", "02-28")] {
+    show_job(tab, "Lab", "02-22", last)
+    book_ash(tab, order)
+  }
+
+  tab
+}
+
+pub fn show_bookings(tab: BrowserTab) { tab.click(css("nav a[href='/bookings']")) }
+
+// Each group that has bookings, with their order numbers.
+pub fn groups(tab: BrowserTab) -> List<Text> {
+  show_bookings(tab)
+  tab.texts(css(".group h2")).filter_map(title => {
+    orders = tab.texts(css(".group[aria-label='{title}'] .order")).join(", ").replace("Order ", "")
+    if orders == "" { none } else { some("{title}: {orders}") }
+  })
+}
+
+pub fn link_number(tab: BrowserTab) -> Text { tab.texts(css("nav .badge")).join("") }
+
+pub fn waive_june_gap(tab: BrowserTab, last: Str) {
+  show_bookings(tab)
+  tab.click("Waive: Liability for Ash from Jun 11")
+  tab.type("Last day", "2027-{last}")
+  tab.type("Reason", "Renewing")
+  tab.type("Approved by", "Dana")
+  expect problem(tab) == ""
+}
+
 pub fn show_job(tab: BrowserTab, site: Str, first: Str, last: Str) {
   tab.click("Job check")
   tab.type("Site", site)

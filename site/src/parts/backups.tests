@@ -1,20 +1,9 @@
 import json
 import test_tabs { BrowserTab, css, open_tab, role, wait }
 import ../one_firm { open_with_ash, policy }
-import ../page_helpers { board, enter_dates, fill_in, saved_json }
+import ../page_helpers { board, drop_backup, enter_dates, fill_in, from_menu, saved_json }
 
 with test_tabs
-
-fn from_menu(tab: BrowserTab, item: Str) {
-  tab.click("Backups and more")
-  tab.click(item)
-}
-
-fn drop_backup(tab: BrowserTab, contents: [u8]) {
-  from_menu(tab, "Restore a backup")
-  tab.add_file("backup.json", "application/json", contents)
-  tab.drop_files(css(".drop-zone"), ["backup.json"])
-}
 
 test "a backup brings back a register that was emptied, and a cut one is refused" {
   tab = open_tab("/")

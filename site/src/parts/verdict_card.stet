@@ -1,4 +1,4 @@
-// One supplier's card on the job check, which names each of its gaps.
+// One supplier's card for a job, which names each of its gaps.
 import avatar { Avatar }
 import ../calendar
 import ../forms/booking_form
@@ -12,6 +12,30 @@ import ./timeline { Timeline }
 
 // There's an `order` if the supplier is booked for this very job.
 pub view VerdictCard(assessment: Assessment, job: Job, order: Str?) {
+  <CoverCard assessment={assessment} job={job}>
+    if order is some(number) {
+      <footer><p class="status primary">"Booked: {number}"</p></footer>
+    } else if assessment.verdict != :blocked {
+      <footer class="screen-only">
+        <button
+          class="small"
+          aria-label="Book {assessment.supplier.name}"
+          on.click={booking_form.book(assessment.supplier, job)}
+        >
+          "Book"
+        </button>
+      </footer>
+    }
+  </CoverCard>
+}
+
+// `details` go under the supplier's name, and `children` at the foot.
+pub view CoverCard(
+  assessment: Assessment,
+  job: Job,
+  details: view() = view() {},
+  children: view() = view() {},
+) {
   live supplier = assessment.supplier
   live found = gaps.find(@supplier, job.needs(office.book.checklists), job.span)
 
@@ -20,6 +44,7 @@ pub view VerdictCard(assessment: Assessment, job: Job, order: Str?) {
       <Avatar name={@supplier.name}/>
       <a class="name" href="/suppliers/{@supplier.id}">{@supplier.name}</a>
     </h3>
+    details()
     <Timeline findings={assessment.findings}>
       <span>{wording.short_date(job.span.first)}</span>
       <span>{wording.short_date(job.span.last)}</span>
@@ -27,19 +52,7 @@ pub view VerdictCard(assessment: Assessment, job: Job, order: Str?) {
     for gap in @found key (gap.need.requirement, gap.span.first) {
       <GapNote supplier={@supplier} gap={gap}/>
     }
-    if order is some(number) {
-      <footer><p class="status primary">"Booked: {number}"</p></footer>
-    } else if assessment.verdict != :blocked {
-      <footer class="screen-only">
-        <button
-          class="small"
-          aria-label="Book {@supplier.name}"
-          on.click={booking_form.book(@supplier, job)}
-        >
-          "Book"
-        </button>
-      </footer>
-    }
+    children()
   </article>
 }
 

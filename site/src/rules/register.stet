@@ -62,6 +62,10 @@ pub fn Register.checklist(self, id: Str) -> read Checklist {
   @checklists.first_where(it => it.id == id) else panic("a consistent register has it")
 }
 
+pub fn Register.firm_of(self, booking: Booking) -> read Supplier {
+  @supplier(booking.supplier) else panic("a consistent register has it")
+}
+
 pub fn Register.checklists_for(self, scope: Scope) -> List<Checklist> {
   @checklists.filter(it => it.scope == scope)
 }

@@ -3,6 +3,7 @@ import icons { Icon }
 import locale
 import ../frame { Frame }
 import ../office
+import ../parts/card_group { CardGroup, NoCards }
 import ../parts/job_dates { DatesProblem, JobDates }
 import ../parts/timeline { Legend }
 import ../parts/verdict_card { VerdictCard }
@@ -119,22 +120,24 @@ view Group(verdict: Verdict, job: Job, members: [Assessment]) {
   live orders =
     Map.of(office.book.bookings.filter(it => it.job == job), it => (it.supplier, it.order))
 
-  <div class="group" role="group" aria-label={verdict.label} data-verdict={verdict}>
-    <header>
+  <CardGroup
+    title={verdict.label}
+    meaning={meaning(verdict)}
+    count={members.size}
+    verdict={verdict}
+  >
+    view icon() {
       match verdict {
         :cleared => <Icon name={icons.badge_check}/>
         :waived => <Icon name={icons.hourglass}/>
         :blocked => <Icon name={icons.ban}/>
       }
-      <h2>{verdict.label}</h2>
-      <small>{meaning(verdict)}</small>
-      <span class="count">"{members.size}"</span>
-    </header>
+    }
     for member in members key member.supplier.id {
       <VerdictCard assessment={member} job={job} order={@orders.get(member.supplier.id)}/>
     }
-    if members.is_empty() { <p class="nobody">"Nobody is {verdict.name}."</p> }
-  </div>
+    if members.is_empty() { <NoCards>"Nobody is {verdict.name}."</NoCards> }
+  </CardGroup>
 }
 
 table meaning(verdict: Verdict) -> Str {
