@@ -17,6 +17,10 @@ h1, h2, h3, p, li { overflow-wrap: anywhere; }
 .brand { font-family: var(--font-heading); font-size: 1.15rem; }
 .pair { display: grid; grid-template-columns: repeat(2, minmax(0, 1fr)); gap: 0.75rem; }
 
+/* A table's own margins suit a single button, and would make two overlap on a phone. */
+.buttons { display: inline-flex; }
+.buttons button { margin-inline: 0; }
+
 .board {
   display: grid;
   grid-template-columns: repeat(3, minmax(0, 1fr));

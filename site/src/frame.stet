@@ -31,7 +31,9 @@ pub view Frame(children: view()) {
 
   <div class="shell" on.keydown={press(event)}>
     <header>
-      <a class="brand" href="/" aria-label="Supplier Register"><Icon name={icons.stamp}/><span>"Supplier Register"</span></a>
+      <a class="brand" href="/" aria-label="Supplier Register">
+        <Icon name={icons.stamp}/><span>"Supplier Register"</span>
+      </a>
       <nav>
         <a href="/" aria-current={if @section == "" { "page" }}>
           <Icon name={icons.clipboard_check}/>"Job check"

@@ -99,6 +99,13 @@ pub fn redate_policy(tab: BrowserTab, amount: Str, first: Str, last: Str) {
   expect problem(tab) == ""
 }
 
+pub fn take_roofing_off_ash(tab: BrowserTab) {
+  show_ash(tab)
+  tab.click("Edit details")
+  tab.press_in("Work that it does", "backspace")
+  expect problem(tab) == ""
+}
+
 pub fn delete(tab: BrowserTab, button: Str) {
   tab.click(button)
   tab.click(role(:button, "Delete"))

@@ -9,6 +9,7 @@ import ../rules/letters
 import ../rules/register { Register }
 import ../rules/suppliers { Supplier }
 import ./form_dialog { FormDialog, submit }
+import ./paperwork { DateFields }
 
 // The words are chosen as it opens, since another tab may then delete what they name.
 data Form { title: Text, subject: Text, start: BookingDraft }
@@ -23,6 +24,14 @@ pub fn book(supplier: Supplier, job: Job) {
   }
 }
 
+pub fn change(supplier: Supplier, booking: Booking) {
+  @open = Form {
+    title: "Booking for {supplier.name}",
+    subject: letters.job_title(booking.job, office.book),
+    start: BookingDraft.of(booking),
+  }
+}
+
 pub view BookingForm() {
   if @open is some(form) { <Fields form={form}/> }
 }
@@ -30,6 +39,7 @@ pub view BookingForm() {
 view Fields(form: Form) {
   var draft = form.start
   var problem: Text? = none
+  live is_new = form.start.order == ""
 
   fn save(seen: Register) {
     @problem = submit("Saved the booking.", seen, () => :put_booking(@draft.finish()))
@@ -45,5 +55,8 @@ view Fields(form: Form) {
   >
     <p class="muted">{form.subject}</p>
     <label>"Order number" <input value={edit @draft.order}/></label>
+    if not @is_new {
+      <DateFields first={edit @draft.first} last={edit @draft.last}/>
+    }
   </FormDialog>
 }

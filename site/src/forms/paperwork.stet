@@ -115,7 +115,7 @@ view RequirementField(edit chosen: Id) {
   </label>
 }
 
-view DateFields(edit first: Date?, edit last: Date?) {
+pub view DateFields(edit first: Date?, edit last: Date?) {
   <div class="pair">
     <label>"First day" <input type="date" value={edit @first}/></label>
     <label>"Last day" <input type="date" value={edit @last}/></label>

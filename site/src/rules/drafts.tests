@@ -1,5 +1,5 @@
 // A change replaces a whole record, so a form mustn't lose a part that staff didn't touch.
-import ./fixtures { document, waiver }
+import ./fixtures { booking, document, waiver }
 import ./sample
 
 fn office() -> Register { sample.as_of(20_000) }
@@ -21,6 +21,11 @@ test "so is a checklist" (minimum: Amount) {
       + [Checklist { id: "yard", scope: :site, name: "Yard", needs: asked }] {
     expect ChecklistDraft.of(checklist, book).finish(book) == checklist
   }
+}
+
+test "so is a booking" (span: Span) {
+  made = booking("PO 17", "summit", "lab", span)
+  expect BookingDraft.of(made).finish() == made
 }
 
 test "so are a supplier and a requirement" {

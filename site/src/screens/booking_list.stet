@@ -2,6 +2,7 @@
 import icons { Icon }
 import ../frame { Frame }
 import ../office
+import ../parts/booking_rows { BookingButtons }
 import ../parts/card_group { CardGroup, NoCards }
 import ../parts/timeline { Legend }
 import ../parts/verdict_card { CoverCard }
@@ -63,7 +64,10 @@ view BookingCard(booking: Booking, outlook: Outlook) {
     view details() {
       <div class="booking">
         <p>{letters.job_title(booking.job, office.book)}</p>
-        <p class="order muted">"Order {booking.order}"</p>
+        <div class="row">
+          <p class="order muted">"Order {booking.order}"</p>
+          <div class="end"><BookingButtons supplier={@supplier} booking={booking}/></div>
+        </div>
         if outlook == :at_risk and not @supplier.checklists.has(booking.job.work) {
           <p class="danger">"No longer listed for this work."</p>
         }

@@ -1,10 +1,11 @@
-// One supplier's file, with its year ahead, its documents and its waivers.
+// One supplier's file, with its year ahead, its bookings, its documents and its waivers.
 import icons { Icon }
 import ../calendar
 import ../forms/paperwork
 import ../forms/supplier_form { SupplierForm }
 import ../frame { Frame }
 import ../office
+import ../parts/booking_rows { BookingTable }
 import ../parts/paper_tables { DocumentTable, WaiverTable }
 import ../parts/timeline { Legend, Timeline }
 import ../rules/clearance
@@ -19,6 +20,10 @@ view SupplierFile(id: Text) at "/suppliers/{id}" in Frame {
     <title>"{supplier.name} · Supplier Register"</title>
     <Heading supplier={supplier}/>
     <YearAhead supplier={supplier}/>
+    <div class="card stack" id="bookings">
+      <h2>"Bookings"</h2>
+      <BookingTable supplier={supplier}/>
+    </div>
     <div class="card stack" id="documents">
       <header class="row">
         <h2>"Documents"</h2>
