@@ -155,12 +155,13 @@ fn expect_messages(desk: Desk) {
   due = reminders.for_all(
     book.suppliers,
     book.checklists,
+    book.bookings,
     reminders.days_ahead(today, 30),
     included,
   ).sorted_by(it => it.supplier.name)
   expect is_ticked == (included is not none)
   expect listed == due.map(it => it.supplier.name)
-  expect draft == letters.write(due[0], book, included, today).body
+  expect draft == letters.write(due[0], book, today).body
 }
 
 // Returns the draft that's open, which has to be the same whether shown, copied or opened in mail.

@@ -128,7 +128,7 @@ pub fn group(watched: [Watched], outlook: Outlook) -> List<Booking> {
 }
 
 // By first day, and then as they were booked, since a sort keeps ties in their order.
-fn in_order(made: [Booking]) -> List<Booking> { made.sorted_by(it => it.job.span.first) }
+pub fn in_order(made: [Booking]) -> List<Booking> { made.sorted_by(it => it.job.span.first) }
 
 // The verdict on some of a job's days.
 fn verdict_for(supplier: Supplier, checklists: [Checklist], job: Job, span: Span) -> Verdict {

@@ -62,7 +62,7 @@ pub proof fn nobody_is_blocked_unwarned(
 ) {
   require supplier.checklists.has(job.work) and supplier.checklists.has(job.site)
   require ahead.first <= job.span.first and job.span.last <= ahead.last
-  claim if reminders.for_one(supplier, lists, ahead, none).is_empty() {
+  claim if reminders.for_one(supplier, lists, [], ahead, none).is_empty() {
     assess(supplier, lists, job).verdict == :cleared
   }
 }

@@ -3,70 +3,89 @@ import ./clearance { Job }
 import ./gaps { Gap, is_most_held }
 import ./money
 import ./register { Register }
-import ./reminders { Reminder, owes }
+import ./reminders { JobGaps, Reminder, owes }
 import ./shortfalls
 import ./spans { Day, Span }
 import ./suppliers { Supplier }
+import ./topics { Topic }
 import ./wording
 
 pub data Letter { supplier: Supplier, subject: Text, body: Text, item_count: Int }
 
 // Writes one letter to each supplier that owes anything. Today is the first of the days ahead.
-pub fn write_all(book: Register, ahead: Span, job: Job?) -> List<Letter> {
+pub fn write_all(book: Register, ahead: Span, ticked: Job?) -> List<Letter> {
   claim result.map(it => it.supplier)
-    == book.suppliers.filter(it => owes(it, book.checklists, ahead, job))
+    == book.suppliers.filter(it => owes(it, book.checklists, book.bookings, ahead, ticked))
   claim every letter in result {
     letter == write(
-      reminders.for_one(letter.supplier, book.checklists, ahead, job),
+      reminders.for_one(letter.supplier, book.checklists, book.bookings, ahead, ticked),
       book,
-      job,
       ahead.first,
     )
   }
 
-  reminders.for_all(book.suppliers, book.checklists, ahead, job)
-    .map(it => write(it, book, job, ahead.first))
+  reminders.for_all(book.suppliers, book.checklists, book.bookings, ahead, ticked)
+    .map(it => write(it, book, ahead.first))
 }
 
-pub fn write(reminder: Reminder, book: Register, job: Job?, today: Day) -> Letter {
-  proved require job is not none or reminder.for_job.is_empty()
-  spec items = itemize(reminder, book, today)
+pub fn write(reminder: Reminder, book: Register, today: Day) -> Letter {
   claim identical(result.supplier, reminder.supplier)
-  claim every line in items.for_job { result.body.contains(line) }
-  claim every line in items.routine { result.body.contains(line) }
-  claim result.item_count == items.for_job.size + items.routine.size
+  claim every one in reminder.jobs {
+    every line in job_items(one, reminder, book, today) { result.body.contains(line) }
+  }
+
+  claim every line in routine_items(reminder, book, today) { result.body.contains(line) }
+  claim result.item_count
+    == reminder.jobs.sum(it => job_items(it, reminder, book, today).size)
+      + routine_items(reminder, book, today).size
 
   supplier = reminder.supplier
-  Items { for_job, routine } = itemize(reminder, book, today)
+  var sections = reminder.jobs.map(one => Section {
+    opening: job_opening(supplier, one.topic, book),
+    items: job_items(one, reminder, book, today),
+  })
+
+  routine = routine_items(reminder, book, today)
+  if not routine.is_empty() {
+    also = if sections.is_empty() { "" } else { " also" }
+    opening = "To keep {supplier.name} up to date on our register, we{also} need:"
+    sections.push(Section { opening, items: routine })
+  }
+
+  Letter {
+    supplier,
+    subject: "Paperwork needed from {supplier.name}",
+    body: body_of(sections, supplier),
+    item_count: sections.sum(it => it.items.size),
+  }
+}
+
+// One of a letter's lists.
+data Section { opening: Text, items: List<Text> }
+
+fn Section.text(self) -> Text {
+  claim every line in @items { result.contains(line) }
+
+  proof joining_keeps_each(@items, "\n")
+  "{@opening}\n\n{@items.join("\n")}"
+}
+
+fn body_of(sections: [Section], supplier: Supplier) -> Text {
+  claim every section in sections {
+    every line in section.items { result.contains(line) }
+  }
 
   var paragraphs: List<Text> = [
     "Hello {if supplier.contact == "" { supplier.name } else { supplier.contact }},",
   ]
-  if job is some(proposed) and not for_job.is_empty() {
-    paragraphs += [job_opening(supplier, proposed, book), for_job.join("\n")]
-  }
-
-  if not routine.is_empty() {
-    also = if for_job.is_empty() { "" } else { " also" }
-    paragraphs.push("To keep {supplier.name} up to date on our register, we{also} need:")
-    paragraphs.push(routine.join("\n"))
-  }
-
+  paragraphs += sections.map(it => it.text())
   paragraphs += [
     "Please reply with a copy of each new document.",
     "Thank you,\nThe purchasing office",
   ]
 
-  // Each line is in its list's paragraph, and so in the body.
-  proof joining_keeps_each(for_job, "\n")
-  proof joining_keeps_each(routine, "\n")
-
-  Letter {
-    supplier,
-    subject: "Paperwork needed from {supplier.name}",
-    body: paragraphs.join("\n\n"),
-    item_count: for_job.size + routine.size,
-  }
+  proof joining_keeps_each(paragraphs, "\n\n")
+  paragraphs.join("\n\n")
 }
 
 proof fn joining_keeps_each(texts: [Text], separator: Str) {
@@ -79,44 +98,69 @@ pub fn job_title(job: Job, book: Register) -> Text {
   "{book.checklist(job.work).name} at {book.checklist(job.site).name}, {wording.dates(job.span)}"
 }
 
-fn job_opening(supplier: Supplier, job: Job, book: Register) -> Text {
-  "We're considering {supplier.name} for {job_title(job, book)}. For that job we need:"
+fn job_opening(supplier: Supplier, topic: Topic, book: Register) -> Text {
+  what = "{supplier.name} for {job_title(topic.job, book)}"
+  match topic.order {
+    some(order) => "We've booked {what} (order {order}). For that job we need:"
+    none => "We're considering {what}. For that job we need:"
+  }
 }
 
-// The lines of a letter's two lists.
-data Items { for_job: List<Text>, routine: List<Text> }
+fn job_items(one: JobGaps, reminder: Reminder, book: Register, today: Day) -> List<Text> {
+  claim every gap in one.gaps { result.any(line => asks(line, gap, book, today)) }
+  claim every line in result { one.gaps.any(gap => asks(line, gap, book, today)) }
+  claim has_no_repeats(result)
 
-fn itemize(reminder: Reminder, book: Register, today: Day) -> Items {
-  // Merging loses no gap. A routine one only gives way to a job's that asks for just the same.
-  claim every gap in reminder.for_job { result.for_job.any(line => asks(line, gap, book, today)) }
+  // A supplier can't take anything that it routinely owes for something that only this job needs.
   claim every gap in reminder.routine {
-    is_under_job(gap, reminder) or result.routine.any(line => asks(line, gap, book, today))
+    if is_among(gap, one.gaps) { result.any(line => asks_anyway(line, gap, book, today)) }
   }
 
-  // Whatever the job, a supplier is told of all that it routinely owes, at the routine amount, and
-  // can't take any of it for something that only the job needs.
+  itemize(one.gaps, one.gaps, reminder, book, today)
+}
+
+fn routine_items(reminder: Reminder, book: Register, today: Day) -> List<Text> {
+  // A routine gap gives way just to a job's that asks for the very same.
   claim every gap in reminder.routine {
-    result.routine.any(line => asks(line, gap, book, today)) or any line in result.for_job {
-      asks(line, gap, book, today) and line.ends_with(" We need this even without that job.")
-    }
+    is_under_job(gap, reminder) or result.any(line => asks(line, gap, book, today))
   }
 
-  // No line is made up, or comes twice in its list.
-  claim every line in result.for_job { reminder.for_job.any(gap => asks(line, gap, book, today)) }
-  claim every line in result.routine {
+  claim every line in result {
     reminder.routine.any(gap => not is_under_job(gap, reminder) and asks(line, gap, book, today))
   }
 
-  claim has_no_repeats(result.for_job) and has_no_repeats(result.routine)
+  claim has_no_repeats(result)
 
-  for_job = distinct(one_of_each(reminder.for_job).map(gap => item(gap, reminder, book, today)))
-  remaining = reminder.routine.filter(gap => not reminder.for_job.any(it => are_alike(it, gap)))
-  routine = distinct(one_of_each(remaining).map(gap => item(gap, reminder, book, today)))
+  remaining = reminder.routine.filter(
+    gap => not reminder.jobs.any(one => one.gaps.any(it => are_alike(it, gap)))
+  )
+  itemize(remaining, [], reminder, book, today)
+}
+
+// The lines of one list. `for_job` are the gaps of the job that it's under, if it's under one.
+fn itemize(
+  listed: [Gap],
+  for_job: [Gap],
+  reminder: Reminder,
+  book: Register,
+  today: Day,
+) -> List<Text> {
+  // Merging loses no gap, and no line is made up or comes twice.
+  claim every gap in listed { result.any(line => asks(line, gap, book, today)) }
+  claim every line in result { listed.any(gap => asks(line, gap, book, today)) }
+  claim has_no_repeats(result)
+  claim every gap in listed {
+    if is_among(gap, for_job) and is_among(gap, reminder.routine) {
+      result.any(line => asks_anyway(line, gap, book, today))
+    }
+  }
+
+  lines = distinct(one_of_each(listed).map(gap => item(gap, for_job, reminder, book, today)))
 
   // Gaps that are alike ask for the same, so one's line does for the others.
-  prove every gap in one_of_each(remaining) { routine.any(line => asks(line, gap, book, today)) }
+  prove every gap in one_of_each(listed) { lines.any(line => asks(line, gap, book, today)) }
 
-  Items { for_job, routine }
+  lines
 }
 
 // The line begins with the gap's paperwork, the amount that's needed and the cause.
@@ -130,8 +174,16 @@ spec fn asks(line: Str, gap: Gap, book: Register, today: Day) -> Bool {
   }
 }
 
+spec fn asks_anyway(line: Str, gap: Gap, book: Register, today: Day) -> Bool {
+  asks(line, gap, book, today) and line.ends_with(" We need this even without that job.")
+}
+
 spec fn is_under_job(gap: Gap, reminder: Reminder) -> Bool {
-  any other in reminder.for_job { other.cause == gap.cause and other.need == gap.need }
+  any one in reminder.jobs { is_among(gap, one.gaps) }
+}
+
+spec fn is_among(gap: Gap, found: [Gap]) -> Bool {
+  any other in found { other.cause == gap.cause and other.need == gap.need }
 }
 
 spec fn has_no_repeats(texts: [Text]) -> Bool {
@@ -157,9 +209,9 @@ fn one_of_each(found: [Gap]) -> List<Gap> {
   kept
 }
 
-fn item(gap: Gap, reminder: Reminder, book: Register, today: Day) -> Text {
+fn item(gap: Gap, for_job: [Gap], reminder: Reminder, book: Register, today: Day) -> Text {
   claim asks(result, gap, book, today)
-  claim if reminder.for_job.has(gap) and reminder.routine.any(it => are_alike(gap, it)) {
+  claim if is_among(gap, for_job) and is_among(gap, reminder.routine) {
     result.ends_with(" We need this even without that job.")
   }
 
@@ -172,7 +224,7 @@ fn item(gap: Gap, reminder: Reminder, book: Register, today: Day) -> Text {
     }
   }
 
-  alike = (reminder.for_job + reminder.routine).filter(it => are_alike(gap, it))
+  alike = (for_job + reminder.routine).filter(it => are_alike(gap, it))
   var text = "- {book.requirement(gap.need.requirement).name}"
   if gap.need.minimum > 0 and gap.cause is not :too_low(_) {
     text.add(" (at least {money.show(gap.need.minimum)})")
@@ -192,8 +244,7 @@ fn item(gap: Gap, reminder: Reminder, book: Register, today: Day) -> Text {
     text.add(" We've waived this for {waived.join(" and ")} only.")
   }
 
-  if reminder.for_job.any(it => are_alike(gap, it))
-      and reminder.routine.any(it => are_alike(gap, it)) {
+  if for_job.any(it => are_alike(gap, it)) and reminder.routine.any(it => are_alike(gap, it)) {
     text.add(" We need this even without that job.")
   }
 

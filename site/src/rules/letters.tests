@@ -8,8 +8,8 @@ import ./suppliers { Document }
 fn items_for(take supplier: Supplier) -> List<Text> {
   supplier.documents.push(document("workers", days(0, 999), 500_000))
   book = sample.as_of(0)
-  reminder = reminders.for_one(supplier, book.checklists, reminders.days_ahead(0, 30), none)
-  letter = write(reminder, book, none, 0)
+  reminder = reminders.for_one(supplier, book.checklists, [], reminders.days_ahead(0, 30), none)
+  letter = write(reminder, book, 0)
   letter.body.lines().filter_map(line => line.strip_prefix("- ").map(rest => "{rest}"))
 }
 
@@ -114,8 +114,8 @@ test "a policy that's too small today isn't said to be enough until the job star
   book = sample.as_of(0)
   roofer = Supplier { ..firm([liability(0, 99)]), checklists: ["roofing"] }
   job = Job { work: "roofing", site: "lab", span: days(14, 25) }
-  reminder = reminders.for_one(roofer, book.checklists, reminders.days_ahead(0, 30), job)
-  letter = write(reminder, book, job, 0)
+  reminder = reminders.for_one(roofer, book.checklists, [], reminders.days_ahead(0, 30), job)
+  letter = write(reminder, book, 0)
   expect letter.body.lines().filter(it => it.contains("liability")) == [
     "- General liability: Covers $1,000,000, but $5,000,000 is needed. The lower amount applies to Jan 1 – Apr 10, 1970.",
     "- General liability: Covers $1,000,000, but $2,000,000 is needed. The lower amount applies to Jan 1 – Apr 10, 1970.",
@@ -174,8 +174,8 @@ test "with a job or without, a letter has an item for each routine gap" (
 
   // The job may need less than the supplier's usual work does, or more.
   for job in [none, some(Job { work: "light", site: "site", span: days(start, start + length) })] {
-    reminder = reminders.for_one(supplier, book.checklists, days(4, 16), job)
-    lines = write(reminder, book, job, 4).body.lines()
+    reminder = reminders.for_one(supplier, book.checklists, [], days(4, 16), job)
+    lines = write(reminder, book, 4).body.lines()
     for gap in reminder.routine { expect lines.any(line => asks_for(line, gap, 4)) }
   }
 }

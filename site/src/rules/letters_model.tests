@@ -1,5 +1,6 @@
 // Compares letters with a model that goes through a supplier's papers a day at a time. It shares
 // only the spelling of dates and amounts with the rules.
+import ./bookings { Booking }
 import ./clearance { Job }
 import ./fixtures { Few, Level, Paper, days, firm_with }
 import ./letters
@@ -49,7 +50,22 @@ test "so does every letter about two policies and a waiver" {
   }
 }
 
-fn compare(papers: [Paper], minimums: Minimums, job_days: Span?) {
+// A booking for light work, of this firm or of another. The yard needs the usual liability alone.
+data Hire { start: Few, length: Few, is_ours: Bool, is_at_yard: Bool }
+
+fn Hire.span(self) -> Span { days(@start, @start + @length) }
+
+test "so does one to a firm with bookings, whichever job is ticked" (
+  papers: List<Paper>,
+  minimums: Minimums,
+  hires: List<Hire>,
+) {
+  compare(papers, minimums, none, hires)
+  for hire in hires[..min(hires.size, 2)] { compare(papers, minimums, hire.span(), hires) }
+}
+
+// `job_days` are those of the ticked job, which is light work at the site.
+fn compare(papers: [Paper], minimums: Minimums, job_days: Span?, hires: [Hire] = []) {
   supplier = Supplier { ..firm_with(papers), checklists: ["usual", "light"] }
   usual = Need { requirement: "liability", minimum: minimums.usual }
   at_site = Need { requirement: "liability", minimum: minimums.at_site }
@@ -64,32 +80,85 @@ fn compare(papers: [Paper], minimums: Minimums, job_days: Span?) {
       Checklist { id: "usual", scope: :work, name: "Usual work", needs: [usual] },
       Checklist { id: "light", scope: :work, name: "Light work" },
       Checklist { id: "site", scope: :site, name: "Site", needs: [at_site, license] },
+      Checklist { id: "yard", scope: :site, name: "Yard", needs: [usual] },
     ],
     suppliers: [supplier],
+    bookings: List.filled_by(hires.size, at => Booking {
+      id: "{at}",
+      order: "{at}",
+      supplier: if hires[at].is_ours { "acme" } else { "birch" },
+      job: Job {
+        work: "light",
+        site: if hires[at].is_at_yard { "yard" } else { "site" },
+        span: hires[at].span(),
+      },
+    }),
   }
 
   has_license = supplier.documents.any(it => it.requirement == "license" and is_in(it.span, today))
   routine = short_days(supplier, if has_license { [usual, license] } else { [usual] }, ahead)
-  for_job = job_days.map(span => short_days(supplier, [at_site, license], span)) else []
-  job_lines = lines_for(for_job, routine, supplier)
-  routine_lines =
-    lines_for(routine.filter(one => not for_job.any(it => is_same_item(it, one))), [], supplier)
 
+  // Each job's opening words, and the days that it's short on.
+  var jobs = List<(Text, List<ShortDay>)>(), is_ticked_job_booked = false
+  for start in 0..=12 {
+    for at, hire in hires {
+      if hire.start != start or not hire.is_ours { continue }
+      is_ticked = hire.span() == job_days and not hire.is_at_yard
+      if is_ticked { is_ticked_job_booked = true }
+      site = if hire.is_at_yard { "Yard" } else { "Site" }
+      needed: List<Need> = if hire.is_at_yard { [usual] } else { [at_site, license] }
+      jobs.push(
+        (
+          "We've booked Acme for Light work at {site}, {wording.dates(hire.span())} (order {at}).",
+          short_days(supplier, needed, hire.span()).filter(it => is_ticked or it.day >= today),
+        )
+      )
+    }
+  }
+
+  if job_days is some(span) and not is_ticked_job_booked {
+    opening = "We're considering Acme for Light work at Site, {wording.dates(span)}."
+    jobs.push((opening, short_days(supplier, [at_site, license], span)))
+  }
+
+  expected = paragraphs_for(jobs, routine, supplier)
   job = job_days.map(span => Job { work: "light", site: "site", span })
   written = letters.write_all(book, reminders.days_ahead(today, notice_days), job)
-  expect written.size == if (for_job + routine).is_empty() { 0 } else { 1 }
+  expect written.size == if expected.is_empty() { 0 } else { 1 }
   for letter in written {
-    expect list_after("We're considering", letter.body) == job_lines
-    expect list_after("To keep", letter.body) == routine_lines
-    expect letter.item_count == job_lines.size + routine_lines.size
-    expect letter.body.contains("Light work at Site") == not for_job.is_empty()
+    expect letter.body == "Hello Acme,\n\n{expected.join("\n\n")}\n\n{closing}"
+    expect letter.item_count == letter.body.lines().count(it => it.starts_with("- "))
   }
 }
 
-fn list_after(opening: Str, body: Str) -> List<Text> {
-  paragraphs = body.split_text("\n\n").list()
-  at = paragraphs.find_where(it => it.starts_with(opening)) else return []
-  paragraphs[at + 1].lines().map(line => "{line}")
+const closing =
+  "Please reply with a copy of each new document.\n\nThank you,\nThe purchasing office"
+
+// Each list is two paragraphs, its opening and its items.
+fn paragraphs_for(
+  jobs: [(Text, List<ShortDay>)],
+  routine: [ShortDay],
+  supplier: Supplier,
+) -> List<Text> {
+  var paragraphs = List<Text>(), unlisted: List<ShortDay> = copy routine
+  for (opening, short) in jobs {
+    if short.is_empty() { continue }
+    paragraphs += [
+      "{opening} For that job we need:",
+      lines_for(short, routine, supplier).join("\n"),
+    ]
+    unlisted.retain(one => not short.any(it => is_same_item(it, one)))
+  }
+
+  if not unlisted.is_empty() {
+    need = if paragraphs.is_empty() { "we need:" } else { "we also need:" }
+    paragraphs += [
+      "To keep Acme up to date on our register, {need}",
+      lines_for(unlisted, [], supplier).join("\n"),
+    ]
+  }
+
+  paragraphs
 }
 
 // A day on which a need isn't met. `held` is the largest amount in force, and `dates` says why

@@ -1,14 +1,19 @@
 // Works out what each supplier should be asked for.
+import ./bookings { Booking }
 import ./clearance { Job, is_fully_documented }
 import ./gaps { Gap, is_real }
 import ./needs { Checklist, Need, is_as_strict }
 import ./spans { Day, Span }
 import ./suppliers { Supplier, is_documented, is_excused }
+import ./topics { Topic }
 
-// `for_job` are the gaps in the proposed job, and `routine` are those in the days ahead.
-pub data Reminder { supplier: Supplier, for_job: List<Gap>, routine: List<Gap> }
+pub data JobGaps { topic: Topic, gaps: List<Gap> }
 
-pub fn Reminder.is_empty(self) -> Bool { @for_job.is_empty() and @routine.is_empty() }
+// `jobs` are the booked or ticked jobs that have gaps, and `routine` are the gaps in the days
+// ahead.
+pub data Reminder { supplier: Supplier, jobs: List<JobGaps>, routine: List<Gap> }
+
+pub fn Reminder.is_empty(self) -> Bool { @jobs.is_empty() and @routine.is_empty() }
 
 // A supplier's paperwork in a word, worst first.
 pub table Health | label: Str {
@@ -27,7 +32,7 @@ pub fn Reminder.health(self, today: Day) -> Health {
 
 // The state in the list of suppliers, in terms of their papers. Today is the first day ahead.
 pub proof fn health_is_true(supplier: Supplier, checklists: [Checklist], ahead: Span) {
-  spec health = for_one(supplier, checklists, ahead, none).health(ahead.first)
+  spec health = for_one(supplier, checklists, [], ahead, none).health(ahead.first)
   spec unmet =
     asked_of(supplier, checklists).filter(it => not is_documented(supplier, it, ahead.first))
   claim (health == :incomplete) == unmet.any(it => not is_excused(supplier, it, ahead.first))
@@ -35,7 +40,7 @@ pub proof fn health_is_true(supplier: Supplier, checklists: [Checklist], ahead: 
   claim (health == :in_order) == not owes_routinely(supplier, checklists, ahead)
 
   // A document that's only watched is in force today, so a gap today is in something that's asked.
-  prove every gap in for_one(supplier, checklists, ahead, none).routine {
+  prove every gap in for_one(supplier, checklists, [], ahead, none).routine {
     if gap.span.has(ahead.first) {
       not is_documented(supplier, gap.need, ahead.first)
         and asked_of(supplier, checklists).has(gap.need)
@@ -78,33 +83,55 @@ pub spec fn owes_routinely(supplier: Supplier, checklists: [Checklist], ahead: S
   falls_short or runs_out
 }
 
-spec fn owes_for_job(supplier: Supplier, checklists: [Checklist], job: Job?) -> Bool {
-  job is some(proposed)
-    and supplier.checklists.has(proposed.work)
-    and not is_fully_documented(supplier, checklists, proposed)
+spec fn owes_for(topic: Topic, supplier: Supplier, checklists: [Checklist]) -> Bool {
+  not is_fully_documented(supplier, checklists, Job { ..topic.job, span: topic.days })
 }
 
-pub spec fn owes(supplier: Supplier, checklists: [Checklist], ahead: Span, job: Job?) -> Bool {
-  owes_routinely(supplier, checklists, ahead) or owes_for_job(supplier, checklists, job)
+pub spec fn owes(
+  supplier: Supplier,
+  checklists: [Checklist],
+  made: [Booking],
+  ahead: Span,
+  ticked: Job?,
+) -> Bool {
+  owes_routinely(supplier, checklists, ahead)
+    or topics.choose(supplier, made, ahead.first, ticked)
+      .any(it => owes_for(it, supplier, checklists))
 }
 
 // Returns one reminder for each supplier that owes anything.
 pub fn for_all(
   suppliers: [Supplier],
   checklists: [Checklist],
+  made: [Booking],
   ahead: Span,
-  job: Job?,
+  ticked: Job?,
 ) -> List<Reminder> {
-  claim result.map(it => it.supplier) == suppliers.filter(it => owes(it, checklists, ahead, job))
-  claim every one in result { one == for_one(one.supplier, checklists, ahead, job) }
+  claim result.map(it => it.supplier)
+    == suppliers.filter(it => owes(it, checklists, made, ahead, ticked))
+  claim every one in result {
+    one == for_one(one.supplier, checklists, made, ahead, ticked)
+  }
 
-  suppliers.map(it => for_one(it, checklists, ahead, job)).filter(it => not it.is_empty())
+  suppliers.map(it => for_one(it, checklists, made, ahead, ticked)).filter(it => not it.is_empty())
 }
 
-pub fn for_one(supplier: Supplier, checklists: [Checklist], ahead: Span, job: Job?) -> Reminder {
+pub fn for_one(
+  supplier: Supplier,
+  checklists: [Checklist],
+  made: [Booking],
+  ahead: Span,
+  ticked: Job?,
+) -> Reminder {
   claim identical(result.supplier, supplier)
+  claim result.is_empty() == not owes(supplier, checklists, made, ahead, ticked)
   claim result.routine.is_empty() == not owes_routinely(supplier, checklists, ahead)
-  claim result.for_job.is_empty() == not owes_for_job(supplier, checklists, job)
+
+  // Just the jobs that fall short have a list, in the order of their topics.
+  claim result.jobs.map(it => it.topic)
+    == topics.choose(supplier, made, ahead.first, ticked)
+      .filter(it => owes_for(it, supplier, checklists))
+  claim every one in result.jobs { are_its_gaps(one, supplier, checklists) }
 
   // Nothing is left out that every job, or the supplier's own work or sites, will need.
   claim every checklist in checklists {
@@ -120,18 +147,8 @@ pub fn for_one(supplier: Supplier, checklists: [Checklist], ahead: Span, job: Jo
     }
   }
 
-  // Nor is anything that the proposed job needs.
-  claim if job is some(proposed) and supplier.checklists.has(proposed.work) {
-    every need in proposed.needs(checklists) {
-      has_all_gaps(result.for_job, supplier, need, proposed.span)
-    }
-  }
-
   // A supplier is never chased for what it has already sent, or told anything untrue of it.
   claim every gap in result.routine { is_real(gap, supplier, ahead) }
-  claim every gap in result.for_job {
-    job is some(proposed) and is_real(gap, supplier, proposed.span)
-  }
 
   // Nor is it chased for more than is asked of it, apart from renewing what it holds.
   claim every gap in result.routine {
@@ -140,20 +157,14 @@ pub fn for_one(supplier: Supplier, checklists: [Checklist], ahead: Span, job: Jo
     }
   }
 
-  claim every gap in result.for_job {
-    job is some(proposed) and proposed.needs(checklists).has(gap.need)
-  }
-
   // A document that's in force is watched even if nothing asks for it just now.
   held = supplier.documents
     .filter(it => it.span.has(ahead.first))
     .map(it => Need { requirement: it.requirement })
   routine = strictest_gaps(supplier, asked_of(supplier, checklists) + held, ahead)
-
-  var for_job = List<Gap>()
-  if job is some(proposed) and supplier.checklists.has(proposed.work) {
-    for_job = gaps.find(supplier, proposed.needs(checklists), proposed.span)
-  }
+  jobs = topics.choose(supplier, made, ahead.first, ticked)
+    .map(it => gaps_in(it, supplier, checklists))
+    .filter(it => not it.gaps.is_empty())
 
   // A gap's first day shows that something is owed.
   prove every gap in routine { not is_documented(supplier, gap.need, gap.span.first) }
@@ -161,12 +172,26 @@ pub fn for_one(supplier: Supplier, checklists: [Checklist], ahead: Span, job: Jo
     lacks(supplier, gap.need, ahead) and owes_routinely(supplier, checklists, ahead)
   }
 
-  prove if for_job.first() is some(gap) {
-    not is_documented(supplier, gap.need, gap.span.first)
-      and owes_for_job(supplier, checklists, job)
+  Reminder { supplier, jobs, routine }
+}
+
+fn gaps_in(topic: Topic, supplier: Supplier, checklists: [Checklist]) -> JobGaps {
+  claim result.topic == topic and are_its_gaps(result, supplier, checklists)
+  claim result.gaps.is_empty() == not owes_for(topic, supplier, checklists)
+
+  found = gaps.find(supplier, topic.job.needs(checklists), topic.days)
+  prove if found.first() is some(gap) {
+    not is_documented(supplier, gap.need, gap.span.first) and owes_for(topic, supplier, checklists)
   }
 
-  Reminder { supplier, for_job, routine }
+  JobGaps { topic, gaps: found }
+}
+
+// Nothing is left out that the job needs, and each gap is a true one in something that it needs.
+spec fn are_its_gaps(one: JobGaps, supplier: Supplier, checklists: [Checklist]) -> Bool {
+  needed = one.topic.job.needs(checklists)
+  needed.all(need => has_all_gaps(one.gaps, supplier, need, one.topic.days))
+    and one.gaps.all(gap => needed.has(gap.need) and is_real(gap, supplier, one.topic.days))
 }
 
 // What a supplier needs for all of its kinds of work and all of its sites, before it's combined.

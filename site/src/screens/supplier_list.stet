@@ -72,7 +72,8 @@ view SupplierTable(rows: List<Row>) {
 }
 
 fn row_for(supplier: Supplier) -> Row {
-  reminder = reminders.for_one(supplier, office.book.checklists, notice.ahead, none)
+  // A supplier's state goes by its usual needs, and by no job, booked or ticked.
+  reminder = reminders.for_one(supplier, office.book.checklists, [], notice.ahead, none)
   work = office.kinds_of_work.filter(it => supplier.checklists.has(it.id))
   owed = office.book.requirements.filter(
     it => reminder.routine.any(gap => gap.need.requirement == it.id)
