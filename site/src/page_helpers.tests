@@ -1,12 +1,24 @@
 // Ways to read the page back. In a test today is March 1, 2027, so the job that's first proposed
 // runs from March 15 to 26.
+import json
 import test_tabs { BrowserTab, css, open_tab }
+import time
+import ./rules/register { Register }
+import ./rules/sample
 
 // Until it's saved, the sample's dates count from the day on which each tab is opened.
 pub fn keep_sample() {
   tab = open_tab("/")
   tab.click("Keep this one")
   tab.close()
+}
+
+pub fn open_sample_unbooked() -> BrowserTab {
+  today = time.date(Clock.now()).day_number()
+  tab = open_tab("/")
+  tab.store(:unsent, "register", json.encode(Register { ..sample.as_of(today), bookings: [] }))
+  tab.reload()
+  tab
 }
 
 // The names under Cleared, Waived and Blocked.
@@ -55,6 +67,7 @@ pub table Form | address: Str          | record: Str                            
   supplier     | "/suppliers/ironwood" | "details"                                       | "Contact person"
   document     | "/suppliers/ironwood" | "Hazmat training to Mar 21, 2027"               | "Policy or certificate number"
   waiver       | "/suppliers/ironwood" | "the waiver of Hazmat training to Apr 10, 2027" | "Reason"
+  booking      | "/bookings"           | "the booking of Saffron Table for Catering at Head Office, Mar 29 – Apr 1, 2027" | "Order number"
 }
 
 // Opens the form in a new tab, and types in it without saving.

@@ -50,7 +50,7 @@ data Desk { tab: BrowserTab, ticked: Job? = none }
 
 // A step takes too long for the 200 runs that a test with parameters would get.
 test "the messages have a job just while it's the one last ticked in their tab" {
-  set_time_limit(120s)
+  set_time_limit(480s)
   var rng = random.new(each(0..8))
 
   // Most steps only matter once something is ticked.

@@ -2,7 +2,7 @@
 import ./fixtures { booking, document, waiver }
 import ./sample
 
-fn office() -> Register { sample.as_of(20_000) }
+fn office() -> Register { Register { ..sample.as_of(20_000), bookings: [] } }
 
 test "a document or a waiver that's opened and saved is unchanged" (span: Span, amount: Amount) {
   policy = Document { ..document("liability", span, max(amount, 1)), reference: "GL 17" }

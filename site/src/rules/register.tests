@@ -56,7 +56,8 @@ test "new details leave a supplier's paperwork alone" {
 
 test "whatever is removed is no longer named anywhere" {
   expect not json.encode(office().after(:remove_requirement("hazmat"))).contains("hazmat")
-  expect not json.encode(office().after(:remove_checklist("school"))).contains("school")
+  unbooked = Register { ..office(), bookings: [] }
+  expect not json.encode(unbooked.after(:remove_checklist("school"))).contains("school")
 }
 
 test "a change that names something deleted is refused" {

@@ -1,4 +1,6 @@
 // The register that a first visit shows. Its dates count from today, so it never goes stale.
+import ./bookings { Booking }
+import ./clearance { Job }
 import ./money { Amount }
 import ./needs { Checklist, Id, Need, Requirement, Scope }
 import ./register { Register }
@@ -14,10 +16,14 @@ pub fn as_of(today: Day) -> Register {
     for edit waiver in supplier.waivers { waiver.span = moved(waiver.span, today) }
   }
 
+  var made = bookings()
+  for edit booking in made { booking.job.span = moved(booking.job.span, today) }
+
   Register {
     requirements: requirements(),
     checklists: checklists(),
     suppliers: firms,
+    bookings: made,
     is_sample: true,
   }
 }
@@ -177,6 +183,20 @@ fn other_trades() -> List<Supplier> {
       ],
     ),
   ]
+}
+
+// These are finished, on a waiver, covered and at risk.
+fn bookings() -> List<Booking> {
+  [
+    booked("PO-1041", "juniper", "catering", "office", -7, -6),
+    booked("PO-1052", "saffron", "catering", "school", 3, 4),
+    booked("PO-1057", "brightline", "electrical", "office", 7, 11),
+    booked("PO-1063", "saffron", "catering", "office", 28, 31),
+  ]
+}
+
+fn booked(order: Str, supplier: Str, work: Str, site: Str, first: Day, last: Day) -> Booking {
+  Booking { id: order, order, supplier, job: Job { work, site, span: Span { first, last } } }
 }
 
 fn firm(

@@ -9,6 +9,13 @@ import ../two_firms {
 
 with test_tabs
 
+test "the sample has a booking in each group" {
+  tab = open_tab("/")
+  expect link_number(tab) == "1"
+  expect groups(tab)
+    == ["At risk: PO-1063", "On a waiver: PO-1052", "Covered: PO-1057", "Finished: PO-1041"]
+}
+
 test "with nothing booked, the screen leads to the job check" {
   tab = open_on_june_job()
   tab.click("Bookings")

@@ -1,5 +1,5 @@
 import test_tabs { BrowserTab, css, open_tab, role, wait }
-import ../page_helpers { keep_sample }
+import ../page_helpers { keep_sample, open_sample_unbooked }
 
 with test_tabs
 
@@ -57,7 +57,7 @@ test "each supplier that owes something has one message, and a renewed policy is
 }
 
 test "a message has the job's gaps and then the routine ones, with nothing said twice" {
-  tab = open_tab("/")
+  tab = open_sample_unbooked()
   tab.type("Kind of work", "Catering")
   tab.type("Site", "Maple Street School")
   tab.click("Messages")

@@ -28,6 +28,7 @@ test "a square opens its job check, on the same dates" {
 test "with nothing required everyone is cleared, a square names just four, and the check warns" {
   var book = sample.as_of(20_878)
   for edit checklist in book.checklists { checklist.needs.clear() }
+  book.bookings.clear()
   book.suppliers =
     List.filled_by(6, n => Supplier { id: "{n}", name: "Firm {6 - n}", checklists: ["roofing"] })
   tab = open_tab("/overview")

@@ -1,5 +1,5 @@
 import test_tabs { css, open_tab, role }
-import ../page_helpers { board, enter_dates, gaps_of, problem }
+import ../page_helpers { board, enter_dates, gaps_of, open_sample_unbooked, problem }
 
 with test_tabs
 
@@ -54,7 +54,7 @@ test "deleting a requirement says what goes with it, and can be declined" {
 }
 
 test "a tab carries on when another deletes the site and the requirement that it's using" {
-  (tab, other) = (open_tab("/"), open_tab("/requirements"))
+  (tab, other) = (open_sample_unbooked(), open_tab("/requirements"))
   tab.type("Site", "Maple Street School")
   tab.click("Add document: Background check for Copper & Slate from Mar 15")
   enter_dates(tab, "2027-03-01", "2027-12-31")
