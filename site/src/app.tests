@@ -18,6 +18,18 @@ test "every screen fits a phone and a tablet" {
   }
 }
 
+test "so does a long order number" {
+  tab = open_tab("/")
+  tab.resize(360, 800)
+  tab.click("Book Summit Roofing")
+  tab.type("Order number", "1234567890".repeat(8))
+  tab.click("Save")
+  for screen in ["/", "/bookings", "/suppliers/summit"] {
+    tab.visit(screen)
+    expect not tab.overflows_horizontally(css("html"))
+  }
+}
+
 test "a row's buttons don't overlap on a phone" {
   tab = open_tab("/suppliers/saffron")
   tab.resize(360, 800)

@@ -13,3 +13,6 @@ h3 { display: flex; align-items: center; gap: 0.6rem; }
 .gap strong { color: var(--tone); }
 .when { color: var(--muted-foreground); font-size: 0.8rem; }
 .gap .row { margin-top: 0.35rem; }
+
+footer { margin-top: 0; }
+footer .status { white-space: normal; }
