@@ -1,5 +1,6 @@
 // Every booking, grouped by the cover of its remaining days.
 import icons { Icon }
+import extra/data_table/pagination { Pagination }
 import ../frame { Frame }
 import ../office
 import ../parts/booking_rows { BookingButtons }
@@ -10,6 +11,8 @@ import ../rules/bookings { Booking, Outlook }
 import ../rules/clearance
 import ../rules/coverage { Verdict }
 import ../rules/letters
+
+const finished_per_page = 30
 
 view BookingList() at "/bookings" in Frame {
   <title>"Bookings · Supplier Register"</title>
@@ -33,7 +36,13 @@ view BookingList() at "/bookings" in Frame {
 }
 
 view Group(outlook: Outlook) {
+  var chosen_page = 1
   live members = bookings.group(office.watched, outlook)
+
+  // Finished bookings pile up over the years, and thousands of cards take seconds to draw.
+  live page_size = if outlook == :finished { finished_per_page } else { max(@members.size, 1) }
+  live page_count = max(@members.size.ceil_div(@page_size), 1)
+  live page = min(@chosen_page, @page_count)
 
   <CardGroup
     title={outlook.label}
@@ -49,8 +58,20 @@ view Group(outlook: Outlook) {
         :finished => <Icon name={icons.archive}/>
       }
     }
-    for booking in @members { <BookingCard booking={booking} outlook={outlook}/> }
+    for booking in @members[(@page - 1) * @page_size..min(@page * @page_size, @members.size)] {
+      <BookingCard booking={booking} outlook={outlook}/>
+    }
     if @members.is_empty() { <NoCards>"There are none."</NoCards> }
+    if @page_count > 1 {
+      <div class="pages">
+        <Pagination
+          label="Pages of finished bookings"
+          page={@page}
+          page_count={@page_count}
+          on.change={@chosen_page = value}
+        />
+      </div>
+    }
   </CardGroup>
 }
 

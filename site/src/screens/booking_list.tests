@@ -1,10 +1,14 @@
-import test_tabs { BrowserTab, css, open_tab, role, wait }
+import json
+import test_tabs { in_row, BrowserTab, css, open_tab, role, wait }
 import ../page_helpers {
   bar, cells, drop_backup, enter_dates, from_menu, gaps_of, problem, saved_json,
 }
+import ../rules/fixtures { booking, days }
+import ../rules/register { Register }
+import ../rules/sample
 import ../two_firms {
-  book_ash, groups, link_number, open_at_risk, open_booked, open_on_june_job, open_on_old_jobs,
-  redate_policy, waive_june_gap,
+  delete, book_ash, groups, link_number, open_at_risk, open_booked, open_on_june_job,
+  open_on_old_jobs, redate_policy, waive_june_gap,
 }
 
 with test_tabs
@@ -106,4 +110,20 @@ test "an older backup restores with no bookings, and a new one brings them back"
   drop_backup(tab, backup)
   tab.click("Replace")
   expect groups(tab) == ["At risk: PO-1"] and link_number(tab) == "1"
+}
+
+test "finished bookings come in pages, but all that are at risk are shown" {
+  set_time_limit(120s)
+  made = List.filled_by(62, n => {
+    day = if n <= 30 { n } else { 30_000 + n }
+    booking("{n}", "juniper", "office", days(day, day))
+  })
+
+  tab = open_tab("/bookings")
+  tab.store(:unsent, "register", json.encode(Register { ..sample.as_of(0), bookings: made }))
+  expect tab.texts(css(".count")) == ["31", "0", "0", "31"] and tab.count(css("article")) == 61
+  tab.click(css(".pages button", text: "2"))
+  expect groups(tab)[1] == "Finished: 0"
+  delete(tab, in_row("Order 0", css("[data-tip=Delete]")))
+  expect groups(tab)[1].starts_with("Finished: 30, 29,") and tab.count(css(".pages")) == 0
 }
