@@ -1,10 +1,12 @@
 // What must never happen to a purchasing office or its suppliers, whatever the rules say.
+import ./bookings { Booking }
 import ./clearance { Job, assess }
 import ./gaps
-import ./needs { Checklist }
+import ./needs { Checklist, is_as_strict }
 import ./reminders
-import ./spans { Span }
+import ./spans { Day, Span }
 import ./suppliers { Supplier, is_documented, is_excused }
+import ./topics
 
 // A waiver can't pass for paperwork. Whoever is cleared would be cleared with any other waivers.
 pub proof fn waivers_never_clear(one: Supplier, other: Supplier, lists: [Checklist], job: Job) {
@@ -64,5 +66,75 @@ pub proof fn nobody_is_blocked_unwarned(
   require ahead.first <= job.span.first and job.span.last <= ahead.last
   claim if reminders.for_one(supplier, lists, [], ahead, none).is_empty() {
     assess(supplier, lists, job).verdict == :cleared
+  }
+}
+
+// A booking never looks safe if the job check would turn its firm away for some of what's left.
+pub proof fn no_risk_is_hidden(
+  booking: Booking,
+  firm: Supplier,
+  lists: [Checklist],
+  today: Day,
+  part: Span,
+) {
+  require max(today, booking.job.span.first) <= part.first and part.last <= booking.job.span.last
+  claim if assess(firm, lists, Job { ..booking.job, span: part }).verdict == :blocked {
+    booking.outlook(firm, lists, today) == :at_risk
+  }
+}
+
+// A firm never comes to a booked day without a document that we haven't asked it for, whatever the
+// notice, its waivers or the ticked job.
+pub proof fn no_booked_gap_is_left_out(
+  booking: Booking,
+  firm: Supplier,
+  lists: [Checklist],
+  made: [Booking],
+  ahead: Span,
+  ticked: Job?,
+) {
+  require made.has(booking) and booking.supplier == firm.id
+  require reminders.for_one(firm, lists, made, ahead, ticked) returns _
+  claim every need in booking.job.needs(lists) {
+    every day in max(ahead.first, booking.job.span.first)..=booking.job.span.last {
+      is_documented(firm, need, day)
+        or any one in reminders.for_one(firm, lists, made, ahead, ticked).jobs {
+          one.topic.job == booking.job
+            and one.topic.order == booking.order
+            and one.gaps.any(gap => is_as_strict(gap.need, need) and gap.span.has(day))
+        }
+    }
+  }
+
+  whole = booking.job.span
+  if whole.last < ahead.first { return }
+  first = if booking.job == ticked { whole.first } else { max(whole.first, ahead.first) }
+  topic = topics.Topic {
+    job: booking.job,
+    order: booking.order,
+    days: Span { first, last: whole.last },
+  }
+
+  jobs = reminders.for_one(firm, lists, made, ahead, ticked).jobs
+
+  // The booking is a topic, so it has a list unless all of its days are documented.
+  prove topics.is_topic(topic, firm, made, ahead.first, ticked)
+  prove if reminders.owes_for(topic, firm, lists) { jobs.any(it => it.topic == topic) }
+}
+
+// A firm is never told of a rival's order, or of a job that's neither its own nor ticked.
+pub proof fn no_booking_is_given_away(
+  firm: Supplier,
+  lists: [Checklist],
+  made: [Booking],
+  ahead: Span,
+  ticked: Job?,
+) {
+  claim every one in reminders.for_one(firm, lists, made, ahead, ticked).jobs {
+    match one.topic.order {
+      some(order) =>
+        made.any(it => it.supplier == firm.id and it.job == one.topic.job and it.order == order)
+      none => one.topic.job == ticked
+    }
   }
 }

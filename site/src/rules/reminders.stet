@@ -5,7 +5,7 @@ import ./gaps { Gap, is_real }
 import ./needs { Checklist, Need, is_as_strict }
 import ./spans { Day, Span }
 import ./suppliers { Supplier, is_documented, is_excused }
-import ./topics { Topic }
+import ./topics { Topic, is_topic }
 
 pub data JobGaps { topic: Topic, gaps: List<Gap> }
 
@@ -83,7 +83,7 @@ pub spec fn owes_routinely(supplier: Supplier, checklists: [Checklist], ahead: S
   falls_short or runs_out
 }
 
-spec fn owes_for(topic: Topic, supplier: Supplier, checklists: [Checklist]) -> Bool {
+pub spec fn owes_for(topic: Topic, supplier: Supplier, checklists: [Checklist]) -> Bool {
   not is_fully_documented(supplier, checklists, Job { ..topic.job, span: topic.days })
 }
 
@@ -131,6 +131,13 @@ pub fn for_one(
   claim result.jobs.map(it => it.topic)
     == topics.choose(supplier, made, ahead.first, ticked)
       .filter(it => owes_for(it, supplier, checklists))
+  claim every topic: Topic {
+    if is_topic(topic, supplier, made, ahead.first, ticked)
+        and owes_for(topic, supplier, checklists) {
+      result.jobs.any(it => it.topic == topic)
+    }
+  }
+
   claim every one in result.jobs { are_its_gaps(one, supplier, checklists) }
 
   // Nothing is left out that every job, or the supplier's own work or sites, will need.
@@ -162,9 +169,7 @@ pub fn for_one(
     .filter(it => it.span.has(ahead.first))
     .map(it => Need { requirement: it.requirement })
   routine = strictest_gaps(supplier, asked_of(supplier, checklists) + held, ahead)
-  jobs = topics.choose(supplier, made, ahead.first, ticked)
-    .map(it => gaps_in(it, supplier, checklists))
-    .filter(it => not it.gaps.is_empty())
+  jobs = jobs_with_gaps(topics.choose(supplier, made, ahead.first, ticked), supplier, checklists)
 
   // A gap's first day shows that something is owed.
   prove every gap in routine { not is_documented(supplier, gap.need, gap.span.first) }
@@ -173,6 +178,15 @@ pub fn for_one(
   }
 
   Reminder { supplier, jobs, routine }
+}
+
+fn jobs_with_gaps(chosen: [Topic], supplier: Supplier, checklists: [Checklist]) -> List<JobGaps> {
+  claim result.map(it => it.topic) == chosen.filter(it => owes_for(it, supplier, checklists))
+  claim every one in result {
+    not one.gaps.is_empty() and are_its_gaps(one, supplier, checklists)
+  }
+
+  chosen.map(it => gaps_in(it, supplier, checklists)).filter(it => not it.gaps.is_empty())
 }
 
 fn gaps_in(topic: Topic, supplier: Supplier, checklists: [Checklist]) -> JobGaps {
