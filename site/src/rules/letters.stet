@@ -66,7 +66,6 @@ data Section { opening: Text, items: List<Text> }
 fn Section.text(self) -> Text {
   claim every line in @items { result.contains(line) }
 
-  proof joining_keeps_each(@items, "\n")
   "{@opening}\n\n{@items.join("\n")}"
 }
 
@@ -84,14 +83,7 @@ fn body_of(sections: [Section], supplier: Supplier) -> Text {
     "Thank you,\nThe purchasing office",
   ]
 
-  proof joining_keeps_each(paragraphs, "\n\n")
   paragraphs.join("\n\n")
-}
-
-proof fn joining_keeps_each(texts: [Text], separator: Str) {
-  claim every text in texts { texts.join(separator).contains(text) } by {
-    prove appears_at(text, text, 0)
-  }
 }
 
 pub fn job_title(job: Job, book: Register) -> Text {
