@@ -17,6 +17,7 @@ A first visit shows a sample. Choose **Start your own** to empty it.
   and blocked, each with a timeline. Every gap is named, and can be filled or waived on the spot.
   **Book** hires a cleared or waived firm, under an order number.
 - **Bookings** watches the cover of each job that's booked. Its link shows how many are at risk.
+  Finished ones come 30 to a page.
 - **Overview** does that for every kind of work at every site, to show where you have nobody.
 - **Suppliers** has each firm's details, documents, waivers, bookings and year ahead.
 - **Requirements** has the sorts of paperwork, and what every job, each kind of work and each site needs.
@@ -134,17 +135,25 @@ proved never to panic, and nothing is proved of the screens.
   - Its cause is true of the supplier's documents of that sort. If it says that there are none, there
     are none. An amount that's too low is the most that's in force on each of its days. Otherwise it
     gives the nearest end before the gap and the nearest start after it, of those that there are.
-- **Reminders** (reminders.stet). The gaps gathered for a supplier leave out no uncovered day: in the
-  days ahead, for its usual needs and the sorts of paperwork that it holds today, and in the proposed
-  job. They're for nothing else, and with no job, none is a job's. The days ahead reach just far
-  enough to catch a document that ends on the notice's last day.
+- **Saving a booking** (register.stet, rule 12). If it's accepted, then on each day that it adds, the
+  firm is listed for the work and isn't blocked. That its earlier days aren't checked again is only
+  tested.
+- **Watching a booking** (bookings.stet, rule 13). Each is in exactly the group that the rule gives,
+  by its own firm's papers. A group goes by first day, and Finished the other way. The order of two
+  with the same first day is only tested.
+- **Reminders** (reminders.stet, topics.stet, rule 14). The gaps gathered for a supplier leave out no
+  uncovered day: in the days ahead, for its usual needs and the sorts of paperwork that it holds
+  today, in the remaining days of its own bookings, and in the ticked job if it's listed or booked
+  for that. They're for nothing else. The days ahead reach just far enough to catch a document that
+  ends on the notice's last day. The order of the jobs, and that none comes twice, are only tested.
 - **Messages** (letters.stet, rule 5). Each supplier with such a gap gets exactly one message, and no
   other supplier gets one. Its text has an item with each gap's paperwork, needed amount and cause.
   Every item is for a gap, none comes twice in its list, and the count of them is right. Each
-  routine gap is in the routine list, or in an item that ends "We need this even without that job."
+  routine gap is in the routine list, or else under each job that has it, in an item that ends
+  "We need this even without that job."
   The line that's written for a gap has "That policy covers only …" whenever rule 8 calls for it.
   The proof doesn't cover that other items lack those two sentences, the order of an item's
-  sentences, the wording of a cause, a date or an amount, or the text around the two lists. For a
+  sentences, the wording of a cause, a date or an amount, or the text around the lists. For a
   policy that's too small, both amounts are part of the cause's wording, and so are only tested.
 - **A lower amount's days** (shortfalls.stet, rule 7). On each day of a run that amount is the most
   in force, and it isn't on the day before or after. The runs are in order and apart. Each has a day
@@ -160,24 +169,28 @@ proved never to panic, and nothing is proved of the screens.
 - **Harms** (harms.stet). A waiver never makes a supplier cleared. A cleared supplier stays so if it
   sends more documents. A blocked one stays so if the job is made longer. Just the cleared have no
   gap, and just the blocked have one that isn't waived. A supplier that's asked for nothing is
-  cleared for its own work at its usual sites, throughout the days ahead.
+  cleared for its own work at its usual sites, throughout the days ahead. A booking is At risk if the
+  job check would block its firm for any part of what's left. The gaps gathered for a firm have each
+  undocumented day that's left of its bookings, and come with no order number but its own.
 
 ## What's checked as it runs
 
 Every change, load and restore is refused if the register would name something that's been deleted,
-have a blank or repeated id, or give a certificate an amount. That this check catches every deleted
-name is proved, and the rest of it is tested. Undo and redo go back to a register that was in use
-before, and don't check it again. They're refused if the saved register isn't the one on show.
+have a blank or repeated id, give a certificate an amount, have a blank order number, or book a firm
+for one job twice. That this check catches every deleted name is proved, and the rest of it is
+tested. Undo and redo go back to a register that was in use before, and don't check it again.
+They're refused if the saved register isn't the one on show. Rule 12 is checked only when a booking
+is saved, so an undo, a redo or a restore can bring back one that's at risk.
 
 ## What's only tested
 
 - All that the screens draw, including the colors of gaps and states, and that they pass the right
   job and dates to the rules. There are no verdicts while a job's date can't be read.
-- That the messages have a job only while it's ticked (rule 4). Two tabs are used at random, and
+- That the messages have the proposed job only while it's ticked (rule 4). Two tabs are used at random, and
   compared with a model after each step.
 - A message's words, which heading each list is under, and the dates in "We've waived this for".
-  Both lists are compared, word for word, with a model that goes through generated papers a day at
-  a time.
+  Whole messages are compared, word for word, with a model that goes through generated papers and
+  bookings a day at a time.
 - That a stretch is as long as it can be.
 - That a change is refused only when it doesn't fit, and that what's saved reads back the same.
 - That a backup's fields are checked (rule 6). Each is tried misspelled, missing and moved.
@@ -192,7 +205,7 @@ site/src/rules has the rules, with no vars or views. office.stet, proposal.stet,
 calendar.stet have the state, and screens/, forms/ and parts/ have the views. The site has to be
 served at the top of its host, with index.html for every path.
 
-It uses Stet's look, data tables, dialogs, toasts, tabs, menus, tooltips, shortcuts, MultiSelect,
-uploads, icons and undo. Of the parts that might fit, it leaves extra/sortable, since the rules and
-not a drag decide a card's column, and extra/panes, since the list beside a message needs no
-resizing. The timelines are drawn by hand, as there's no part for charts.
+It uses Stet's look, data tables, pagination, dialogs, toasts, tabs, menus, tooltips, shortcuts,
+MultiSelect, uploads, icons and undo. Of the parts that might fit, it leaves extra/sortable, since
+the rules and not a drag decide a card's column, and extra/panes, since the list beside a message
+needs no resizing. The timelines are drawn by hand, as there's no part for charts.
