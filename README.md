@@ -41,7 +41,7 @@ The last 50 changes can be undone, until you reload or another tab makes a chang
    excused is **waived**, and one with any other gap is **blocked**.
 4. No message, whether shown, copied or opened in mail, names a job or asks for anything on its
    account unless staff ticked **Include the proposed job** for that very job: its work, its site and
-   both dates. The one exception is the firm's own bookings (rule 14).
+   both dates. The one exception is the firm's own bookings (rules 14 and 17).
    - The box is ticked only while the job on show is the one that was last ticked. Any other job
      shows it unticked, however the job came to change. Going back to the ticked job shows it ticked
      again, and unticking forgets that job.
@@ -93,6 +93,16 @@ The last 50 changes can be undone, until you reload or another tab makes a chang
     refused for putting a booking at risk.
 16. A register or a backup with no `bookings` opens with none. It's damaged if a booking is
     repeated, has a blank order number, or names a work, site or supplier that isn't there.
+17. Straight after the last of an order's lists, a message says "Order ORDER also includes JOB; JOB."
+    That names the firm's bookings with exactly that order number, capitals included, by first day
+    and then as booked, each with the whole job's dates. It **never names one that's Finished or has
+    a list in the message,** and is left out if there's none to name.
+    - **If several firms share an order number, each is told only of its own bookings** (rule 14).
+    - A booking that's over, and has a list because it's ticked, counts as one of the order's lists.
+    - The paragraph isn't an item, and changes neither who gets a message nor any list.
+18. A firm's card on the job check says "Booked: …" even once it's blocked. A booking whose firm is no
+    longer listed for the work still has its gaps chased, and its card stops saying so once it's
+    Finished. A card on Bookings keeps the job's dates together on one line.
 
 SPEC.md leaves these open, so they're choices that the owner may want to change:
 
@@ -110,8 +120,6 @@ SPEC.md leaves these open, so they're choices that the owner may want to change:
   it at once or runs on beside it. So nothing is said of a $5,000,000 policy that ends in 10 days,
   over a $1,000,000 one that runs on and meets the usual needs, unless a booked or ticked job needs
   the larger amount after that.
-- A firm's card on the job check says "Booked: …" even once it's blocked. A booking whose firm is no
-  longer listed for the work still has its gaps chased, and its card stops saying so once it's Finished.
 - Amounts are in whole dollars, and "today" is the date on the reader's device.
 
 ## What's proved
