@@ -40,9 +40,10 @@ pub fn write(reminder: Reminder, book: Register, today: Day) -> Letter {
       + routine_items(reminder, book, today).size
 
   supplier = reminder.supplier
-  var sections = reminder.jobs.map(one => Section {
-    opening: job_opening(supplier, one.topic, book),
-    items: job_items(one, reminder, book, today),
+  var sections = List.filled_by(reminder.jobs.size, at => Section {
+    opening: job_opening(supplier, reminder.jobs[at].topic, book),
+    items: job_items(reminder.jobs[at], reminder, book, today),
+    closing: job_closing(at, reminder, book),
   })
 
   routine = routine_items(reminder, book, today)
@@ -60,13 +61,14 @@ pub fn write(reminder: Reminder, book: Register, today: Day) -> Letter {
   }
 }
 
-// One of a letter's lists.
-data Section { opening: Text, items: List<Text> }
+// One of a letter's lists, with the paragraphs around it.
+data Section { opening: Text, items: List<Text>, closing: Text? = none }
 
 fn Section.text(self) -> Text {
   claim every line in @items { result.contains(line) }
 
-  "{@opening}\n\n{@items.join("\n")}"
+  list = "{@opening}\n\n{@items.join("\n")}"
+  if @closing is some(paragraph) { "{list}\n\n{paragraph}" } else { list }
 }
 
 fn body_of(sections: [Section], supplier: Supplier) -> Text {
@@ -96,6 +98,14 @@ fn job_opening(supplier: Supplier, topic: Topic, book: Register) -> Text {
     some(order) => "We've booked {what} (order {order}). For that job we need:"
     none => "We're considering {what}. For that job we need:"
   }
+}
+
+// A broker writes one certificate for a whole order, and needs every site and date on it.
+fn job_closing(at: Int, reminder: Reminder, book: Register) -> Text? {
+  order = try reminder.jobs[at].topic.order
+  rest = reminder.rest_of_order(at)
+  if rest.is_empty() { return none }
+  "Order {order} also includes {rest.map(it => job_title(it, book)).join("; ")}."
 }
 
 fn job_items(one: JobGaps, reminder: Reminder, book: Register, today: Day) -> List<Text> {

@@ -51,7 +51,16 @@ test "so does every letter about two policies and a waiver" {
 }
 
 // A booking for light work, of this firm or of another. The yard needs the usual liability alone.
-data Hire { start: Few, length: Few, is_ours: Bool, is_at_yard: Bool }
+data Hire { start: Few, length: Few, is_ours: Bool, is_at_yard: Bool, order: Order }
+
+// A booking has a number of its own, or one of two that others may share.
+type Order = own | upper | lower
+
+table order_number(order: Order, at: Int) -> Text {
+  :own   | _ => "{at}"
+  :upper | _ => "PO-1"
+  :lower | _ => "po-1"
+}
 
 fn Hire.span(self) -> Span { days(@start, @start + @length) }
 
@@ -62,6 +71,30 @@ test "so does one to a firm with bookings, whichever job is ticked" (
 ) {
   compare(papers, minimums, none, hires)
   for hire in hires[..min(hires.size, 2)] { compare(papers, minimums, hire.span(), hires) }
+}
+
+// Generated bookings seldom put several with gaps and several without on one order. Here the site
+// lacks a license, and the yard is covered from day 2 to day 14.
+test "and every one about an order of several bookings" {
+  set_time_limit(120s)
+  policy = Paper { sort: :liability, start: 2, length: 12, amount: 1, is_waiver: false }
+  first = Hire { start: 6, length: 1, is_ours: true, is_at_yard: false, order: :upper }
+  covered = Hire { ..first, start: 5, length: 3, is_at_yard: true }
+  order = each(Order.upper, Order.lower)
+  var more = List<Hire>()
+  for start in [0, 2, 5, 12] {
+    for length in [1, 4] {
+      for is_at_yard in [false, true] { more.push(Hire { ..first, start, length, is_at_yard }) }
+    }
+  }
+
+  for one in more {
+    for other in more {
+      hires = [Hire { ..one, order }, first, covered, other]
+      compare([policy], Minimums { usual: 1, at_site: 1 }, none, hires)
+      compare([policy], Minimums { usual: 1, at_site: 1 }, other.span(), hires)
+    }
+  }
 }
 
 // `job_days` are those of the ticked job, which is light work at the site.
@@ -85,7 +118,7 @@ fn compare(papers: [Paper], minimums: Minimums, job_days: Span?, hires: [Hire] =
     suppliers: [supplier],
     bookings: List.filled_by(hires.size, at => Booking {
       id: "{at}",
-      order: "{at}",
+      order: order_number(hires[at].order, at),
       supplier: if hires[at].is_ours { "acme" } else { "birch" },
       job: Job {
         work: "light",
@@ -98,8 +131,7 @@ fn compare(papers: [Paper], minimums: Minimums, job_days: Span?, hires: [Hire] =
   has_license = supplier.documents.any(it => it.requirement == "license" and is_in(it.span, today))
   routine = short_days(supplier, if has_license { [usual, license] } else { [usual] }, ahead)
 
-  // Each job's opening words, and the days that it's short on.
-  var jobs = List<(Text, List<ShortDay>)>(), is_ticked_job_booked = false
+  var jobs = List<ModelJob>(), is_ticked_job_booked = false
   for start in 0..=12 {
     for at, hire in hires {
       if hire.start != start or not hire.is_ours { continue }
@@ -107,18 +139,22 @@ fn compare(papers: [Paper], minimums: Minimums, job_days: Span?, hires: [Hire] =
       if is_ticked { is_ticked_job_booked = true }
       site = if hire.is_at_yard { "Yard" } else { "Site" }
       needed: List<Need> = if hire.is_at_yard { [usual] } else { [at_site, license] }
-      jobs.push(
-        (
-          "We've booked Acme for Light work at {site}, {wording.dates(hire.span())} (order {at}).",
-          short_days(supplier, needed, hire.span()).filter(it => is_ticked or it.day >= today),
-        )
-      )
+      jobs.push(ModelJob {
+        title: "Light work at {site}, {wording.dates(hire.span())}",
+        order: order_number(hire.order, at),
+        is_over: hire.start + hire.length < today,
+        short: short_days(supplier, needed, hire.span()).filter(it => is_ticked or it.day >= today),
+      })
     }
   }
 
   if job_days is some(span) and not is_ticked_job_booked {
-    opening = "We're considering Acme for Light work at Site, {wording.dates(span)}."
-    jobs.push((opening, short_days(supplier, [at_site, license], span)))
+    jobs.push(ModelJob {
+      title: "Light work at Site, {wording.dates(span)}",
+      order: none,
+      is_over: span.last < today,
+      short: short_days(supplier, [at_site, license], span),
+    })
   }
 
   expected = paragraphs_for(jobs, routine, supplier)
@@ -134,20 +170,32 @@ fn compare(papers: [Paper], minimums: Minimums, job_days: Span?, hires: [Hire] =
 const closing =
   "Please reply with a copy of each new document.\n\nThank you,\nThe purchasing office"
 
-// Each list is two paragraphs, its opening and its items.
-fn paragraphs_for(
-  jobs: [(Text, List<ShortDay>)],
-  routine: [ShortDay],
-  supplier: Supplier,
-) -> List<Text> {
+// One of Acme's bookings or the ticked job, with the days that it's short on.
+data ModelJob { title: Text, order: Text?, is_over: Bool, short: List<ShortDay> }
+
+// Each list is two paragraphs, its opening and its items. An order's last may have a third.
+fn paragraphs_for(jobs: [ModelJob], routine: [ShortDay], supplier: Supplier) -> List<Text> {
   var paragraphs = List<Text>(), unlisted: List<ShortDay> = copy routine
-  for (opening, short) in jobs {
+  for at, job in jobs {
+    short = job.short
     if short.is_empty() { continue }
+    opening = match job.order {
+      some(order) => "We've booked Acme for {job.title} (order {order})."
+      none => "We're considering Acme for {job.title}."
+    }
+
     paragraphs += [
       "{opening} For that job we need:",
       lines_for(short, routine, supplier).join("\n"),
     ]
     unlisted.retain(one => not short.any(it => is_same_item(it, one)))
+
+    order = job.order else continue
+    last_list = jobs.find_last_where(it => it.order == order and not it.short.is_empty())
+    rest = jobs.filter(it => it.order == order and it.short.is_empty() and not it.is_over)
+    if last_list == at and not rest.is_empty() {
+      paragraphs.push("Order {order} also includes {rest.map(it => it.title).join("; ")}.")
+    }
   }
 
   if not unlisted.is_empty() {

@@ -10,10 +10,22 @@ import ./topics { Topic, is_topic }
 pub data JobGaps { topic: Topic, gaps: List<Gap> }
 
 // `jobs` are the booked or ticked jobs that have gaps, and `routine` are the gaps in the days
-// ahead.
-pub data Reminder { supplier: Supplier, jobs: List<JobGaps>, routine: List<Gap> }
+// ahead. `gapless` are the jobs that have none and aren't over, in the order of their topics.
+pub data Reminder {
+  supplier: Supplier,
+  jobs: List<JobGaps>,
+  gapless: List<Topic>,
+  routine: List<Gap>,
+}
 
 pub fn Reminder.is_empty(self) -> Bool { @jobs.is_empty() and @routine.is_empty() }
+
+// The jobs to name after the list for `@jobs[at]`. There are none unless it's its order's last.
+pub fn Reminder.rest_of_order(self, at: Int) -> List<Job> {
+  order = @jobs[at].topic.order
+  if order is none or @jobs[at + 1..].any(it => it.topic.order == order) { return [] }
+  @gapless.filter(it => it.order == order).map(it => it.job)
+}
 
 // A supplier's paperwork in a word, worst first.
 pub table Health | label: Str {
@@ -169,7 +181,11 @@ pub fn for_one(
     .filter(it => it.span.has(ahead.first))
     .map(it => Need { requirement: it.requirement })
   routine = strictest_gaps(supplier, asked_of(supplier, checklists) + held, ahead)
-  jobs = jobs_with_gaps(topics.choose(supplier, made, ahead.first, ticked), supplier, checklists)
+  chosen = topics.choose(supplier, made, ahead.first, ticked)
+  (jobs, others) = split_by_gaps(chosen, supplier, checklists)
+
+  // A ticked job is a topic even if it's over.
+  gapless = others.filter(it => it.job.span.last >= ahead.first)
 
   // A gap's first day shows that something is owed.
   prove every gap in routine { not is_documented(supplier, gap.need, gap.span.first) }
@@ -177,16 +193,25 @@ pub fn for_one(
     lacks(supplier, gap.need, ahead) and owes_routinely(supplier, checklists, ahead)
   }
 
-  Reminder { supplier, jobs, routine }
+  Reminder { supplier, jobs, gapless, routine }
 }
 
-fn jobs_with_gaps(chosen: [Topic], supplier: Supplier, checklists: [Checklist]) -> List<JobGaps> {
-  claim result.map(it => it.topic) == chosen.filter(it => owes_for(it, supplier, checklists))
-  claim every one in result {
+// Returns the topics that have gaps, and then the others.
+fn split_by_gaps(
+  chosen: [Topic],
+  supplier: Supplier,
+  checklists: [Checklist],
+) -> (List<JobGaps>, List<Topic>) {
+  claim result.0.map(it => it.topic) == chosen.filter(it => owes_for(it, supplier, checklists))
+  claim every one in result.0 {
     not one.gaps.is_empty() and are_its_gaps(one, supplier, checklists)
   }
 
-  chosen.map(it => gaps_in(it, supplier, checklists)).filter(it => not it.gaps.is_empty())
+  all = chosen.map(it => gaps_in(it, supplier, checklists))
+  (
+    all.filter(it => not it.gaps.is_empty()),
+    all.filter(it => it.gaps.is_empty()).map(it => it.topic),
+  )
 }
 
 fn gaps_in(topic: Topic, supplier: Supplier, checklists: [Checklist]) -> JobGaps {
