@@ -89,7 +89,11 @@ fn body_of(sections: [Section], supplier: Supplier) -> Text {
 }
 
 pub fn job_title(job: Job, book: Register) -> Text {
-  "{book.checklist(job.work).name} at {book.checklist(job.site).name}, {wording.dates(job.span)}"
+  "{work_at_site(job, book)}, {wording.dates(job.span)}"
+}
+
+pub fn work_at_site(job: Job, book: Register) -> Text {
+  "{book.checklist(job.work).name} at {book.checklist(job.site).name}"
 }
 
 fn job_opening(supplier: Supplier, topic: Topic, book: Register) -> Text {

@@ -7,3 +7,4 @@
 }
 
 .pages { grid-column: 1 / -1; }
+.dates { white-space: nowrap; }

@@ -11,6 +11,7 @@ import ../rules/bookings { Booking, Outlook }
 import ../rules/clearance
 import ../rules/coverage { Verdict }
 import ../rules/letters
+import ../rules/wording
 
 const finished_per_page = 30
 
@@ -84,7 +85,10 @@ view BookingCard(booking: Booking, outlook: Outlook) {
   >
     view details() {
       <div class="booking">
-        <p>{letters.job_title(booking.job, office.book)}</p>
+        <p>
+          "{letters.work_at_site(booking.job, office.book)}, "
+          <span class="dates">{wording.dates(booking.job.span)}</span>
+        </p>
         <div class="row">
           <p class="order muted">"Order {booking.order}"</p>
           <div class="end"><BookingButtons supplier={@supplier} booking={booking}/></div>

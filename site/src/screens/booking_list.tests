@@ -127,3 +127,34 @@ test "finished bookings come in pages, but all that are at risk are shown" {
   delete(tab, in_row("Order 0", css("[data-tip=Delete]")))
   expect groups(tab)[1].starts_with("Finished: 30, 29,") and tab.count(css(".pages")) == 0
 }
+
+// `group` has just one card, whose order number is short enough to show the height of a line.
+fn expect_dates_together(tab: BrowserTab, group: Str, text: Str) {
+  card = ".group[aria-label='{group}'] article"
+  outer = tab.bounding_box(css(card))
+  dates = tab.bounding_box(css("{card} .dates", text: text))
+  expect dates.height <= tab.bounding_box(css("{card} .order")).height
+  expect outer.x <= dates.x and dates.x + dates.width <= outer.x + outer.width
+  expect outer.y <= dates.y and dates.y + dates.height <= outer.y + outer.height
+}
+
+test "a job's dates are on one line, inside its card" {
+  set_time_limit(120s)
+  tab = open_tab("/bookings")
+  expect tab.is_visible("Catering at Maple Street School, Mar 4 – Mar 5, 2027")
+  for width in [1280, 390] {
+    tab.resize(width, 800)
+    expect_dates_together(tab, "On a waiver", "Mar 4 – Mar 5, 2027")
+  }
+}
+
+test "so are dates in two years, in the narrowest cards" {
+  set_time_limit(120s)
+  made = booking("1", "summit", "school", days(21_180, 21_205))
+  tab = open_tab("/bookings")
+  tab.store(:unsent, "register", json.encode(Register { ..sample.as_of(0), bookings: [made] }))
+  for width in [1000, 320] {
+    tab.resize(width, 800)
+    expect_dates_together(tab, "At risk", "Dec 28, 2027 – Jan 22, 2028")
+  }
+}
