@@ -138,3 +138,59 @@ pub proof fn no_booking_is_given_away(
     }
   }
 }
+
+// A broker is never asked to add a rival's job, another order's, one that's over or one that the
+// message has a list for.
+pub proof fn no_order_is_padded(
+  firm: Supplier,
+  lists: [Checklist],
+  made: [Booking],
+  ahead: Span,
+  ticked: Job?,
+) {
+  require reminders.for_one(firm, lists, made, ahead, ticked) returns _
+
+  spec reminder = reminders.for_one(firm, lists, made, ahead, ticked)
+  claim every at in 0..reminder.jobs.size {
+    every job in reminder.rest_of_order(at) {
+      made.any(
+        it => it.supplier == firm.id and it.job == job and it.order == reminder.jobs[at].topic.order
+      )
+        and job.span.last >= ahead.first
+        and not reminder.jobs.any(it => it.topic.job == job)
+    }
+  }
+}
+
+// Nor does a certificate miss a job that's still to do. By the end of an order's last list and its
+// paragraph, the firm has been told of each.
+pub proof fn no_order_is_cut_short(
+  booking: Booking,
+  firm: Supplier,
+  lists: [Checklist],
+  made: [Booking],
+  ahead: Span,
+  ticked: Job?,
+) {
+  require made.has(booking) and booking.supplier == firm.id
+  require booking.job.span.last >= ahead.first
+  require reminders.for_one(firm, lists, made, ahead, ticked) returns _
+
+  spec reminder = reminders.for_one(firm, lists, made, ahead, ticked)
+  claim if reminder.jobs.find_last_where(it => it.topic.order == booking.order) is some(last) {
+    reminder.jobs.any(it => it.topic.order == booking.order and it.topic.job == booking.job)
+      or reminder.rest_of_order(last).has(booking.job)
+  }
+
+  whole = booking.job.span
+  first = if booking.job == ticked { whole.first } else { max(whole.first, ahead.first) }
+  topic = topics.Topic {
+    job: booking.job,
+    order: booking.order,
+    days: Span { first, last: whole.last },
+  }
+
+  // The booking is a topic, so it either has a list or is among those with no gap.
+  prove topics.is_topic(topic, firm, made, ahead.first, ticked)
+  prove reminder.jobs.any(it => it.topic == topic) or reminder.gapless.has(topic)
+}

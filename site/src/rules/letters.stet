@@ -35,6 +35,10 @@ pub fn write(reminder: Reminder, book: Register, today: Day) -> Letter {
   }
 
   claim every line in routine_items(reminder, book, today) { result.body.contains(line) }
+  claim every at in 0..reminder.jobs.size {
+    if job_closing(at, reminder, book) is some(paragraph) { result.body.contains(paragraph) }
+  }
+
   claim result.item_count
     == reminder.jobs.sum(it => job_items(it, reminder, book, today).size)
       + routine_items(reminder, book, today).size
@@ -66,6 +70,7 @@ data Section { opening: Text, items: List<Text>, closing: Text? = none }
 
 fn Section.text(self) -> Text {
   claim every line in @items { result.contains(line) }
+  claim if @closing is some(paragraph) { result.contains(paragraph) }
 
   list = "{@opening}\n\n{@items.join("\n")}"
   if @closing is some(paragraph) { "{list}\n\n{paragraph}" } else { list }
@@ -74,6 +79,10 @@ fn Section.text(self) -> Text {
 fn body_of(sections: [Section], supplier: Supplier) -> Text {
   claim every section in sections {
     every line in section.items { result.contains(line) }
+  }
+
+  claim every section in sections {
+    if section.closing is some(paragraph) { result.contains(paragraph) }
   }
 
   var paragraphs: List<Text> = [
@@ -106,6 +115,8 @@ fn job_opening(supplier: Supplier, topic: Topic, book: Register) -> Text {
 
 // A broker writes one certificate for a whole order, and needs every site and date on it.
 fn job_closing(at: Int, reminder: Reminder, book: Register) -> Text? {
+  claim (result is none) == reminder.rest_of_order(at).is_empty()
+
   order = try reminder.jobs[at].topic.order
   rest = reminder.rest_of_order(at)
   if rest.is_empty() { return none }

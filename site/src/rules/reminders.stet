@@ -22,6 +22,14 @@ pub fn Reminder.is_empty(self) -> Bool { @jobs.is_empty() and @routine.is_empty(
 
 // The jobs to name after the list for `@jobs[at]`. There are none unless it's its order's last.
 pub fn Reminder.rest_of_order(self, at: Int) -> List<Job> {
+  require 0 <= at < @jobs.size
+  spec own = @jobs[at].topic.order
+  spec is_last = every later in at + 1..@jobs.size { @jobs[later].topic.order != own }
+  claim every job: Job {
+    result.has(job)
+      == (own is not none and is_last and @gapless.any(it => it.order == own and it.job == job))
+  }
+
   order = @jobs[at].topic.order
   if order is none or @jobs[at + 1..].any(it => it.topic.order == order) { return [] }
   @gapless.filter(it => it.order == order).map(it => it.job)
@@ -151,6 +159,12 @@ pub fn for_one(
   }
 
   claim every one in result.jobs { are_its_gaps(one, supplier, checklists) }
+  claim every topic: Topic {
+    result.gapless.has(topic)
+      == (is_topic(topic, supplier, made, ahead.first, ticked)
+        and not owes_for(topic, supplier, checklists)
+        and topic.job.span.last >= ahead.first)
+  }
 
   // Nothing is left out that every job, or the supplier's own work or sites, will need.
   claim every checklist in checklists {
@@ -203,6 +217,10 @@ fn split_by_gaps(
   checklists: [Checklist],
 ) -> (List<JobGaps>, List<Topic>) {
   claim result.0.map(it => it.topic) == chosen.filter(it => owes_for(it, supplier, checklists))
+  claim every topic: Topic {
+    result.1.has(topic) == (chosen.has(topic) and not owes_for(topic, supplier, checklists))
+  }
+
   claim every one in result.0 {
     not one.gaps.is_empty() and are_its_gaps(one, supplier, checklists)
   }
