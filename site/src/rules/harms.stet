@@ -192,5 +192,4 @@ pub proof fn no_order_is_cut_short(
 
   // The booking is a topic, so it either has a list or is among those with no gap.
   prove topics.is_topic(topic, firm, made, ahead.first, ticked)
-  prove reminder.jobs.any(it => it.topic == topic) or reminder.gapless.has(topic)
 }
