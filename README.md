@@ -21,8 +21,9 @@ A first visit shows a sample. Choose **Start your own** to empty it.
 - **Overview** does that for every kind of work at every site, to show where you have nobody.
 - **Suppliers** has each firm's details, documents, waivers, bookings and year ahead.
 - **Requirements** has the sorts of paperwork, and what every job, each kind of work and each site needs.
-- **Messages** drafts one message for each supplier with something missing or about to expire. Copy
-  it, or open it in your mail program. The page sends nothing itself.
+- **Messages** drafts one message for each supplier with something missing or about to expire. If
+  that's for a booking, it names the rest of the firm's order too. Copy it, or open it in your mail
+  program. The page sends nothing itself.
 
 The register is kept in this browser alone, so download a backup from the **⋯** menu now and then.
 The last 50 changes can be undone, until you reload or another tab makes a change.
@@ -163,6 +164,11 @@ proved never to panic, and nothing is proved of the screens.
   The proof doesn't cover that other items lack those two sentences, the order of an item's
   sentences, the wording of a cause, a date or an amount, or the text around the lists. For a
   policy that's too small, both amounts are part of the cause's wording, and so are only tested.
+- **The rest of an order** (reminders.stet, harms.stet, rule 17). The jobs that are picked to follow an
+  order's last list are just the firm's own bookings with that number that aren't Finished and have
+  no list. None is picked to follow any other list. A paragraph is written just when some are picked,
+  and it's in the message's text. Writing those jobs into it, their order, that none comes twice,
+  and the paragraph's place in the text are only tested.
 - **A lower amount's days** (shortfalls.stet, rule 7). On each day of a run that amount is the most
   in force, and it isn't on the day before or after. The runs are in order and apart. Each has a day
   of the given gaps, and none of their days at that amount is left out. Picking an item's gaps, and
@@ -196,9 +202,9 @@ is saved, so an undo, a redo or a restore can bring back one that's at risk.
   job and dates to the rules. There are no verdicts while a job's date can't be read.
 - That the messages have the proposed job only while it's ticked (rule 4). Two tabs are used at random, and
   compared with a model after each step.
-- A message's words, which heading each list is under, and the dates in "We've waived this for".
-  Whole messages are compared, word for word, with a model that goes through generated papers and
-  bookings a day at a time.
+- A message's words, which heading each list is under, and the dates in "We've waived this for" and
+  "Order … also includes". Whole messages are compared, word for word, with a model that goes through
+  generated papers and bookings a day at a time.
 - That a stretch is as long as it can be.
 - That a change is refused only when it doesn't fit, and that what's saved reads back the same.
 - That a backup's fields are checked (rule 6). Each is tried misspelled, missing and moved.
