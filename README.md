@@ -150,42 +150,55 @@ proved never to panic, and nothing is proved of the screens.
 - **Watching a booking** (bookings.stet, rule 13). Each is in exactly the group that the rule gives,
   by its own firm's papers. A group goes by first day, and Finished the other way. The order of two
   with the same first day is only tested.
-- **Reminders** (reminders.stet, topics.stet, rule 14). The gaps gathered for a supplier leave out no
-  uncovered day: in the days ahead, for its usual needs and the sorts of paperwork that it holds
-  today, in the remaining days of its own bookings, and in the ticked job if it's listed or booked
-  for that. They're for nothing else. The days ahead reach just far enough to catch a document that
-  ends on the notice's last day. The order of the jobs, and that none comes twice, are only tested.
+- **What a supplier is asked for** (reminders.stet, topics.stet, rule 14). The gaps that are gathered
+  for its message have all of these days, and no others:
+  - Each of the days ahead on which a usual need isn't met. The days ahead reach just far enough to
+    catch a document that ends on the notice's last day.
+  - Each of the days ahead on which it has no document, of any amount, of a sort that it holds today.
+  - Each uncovered day that's left of its own bookings.
+  - Each uncovered day of the ticked job, if it's listed for that work or booked for that job.
 - **Messages** (letters.stet, rule 5). Each supplier with such a gap gets exactly one message, and no
-  other supplier gets one. Its text has an item with each gap's paperwork, needed amount and cause.
-  Every item is for a gap, none comes twice in its list, and the count of them is right. Each
-  routine gap is in the routine list, or else under each job that has it, in an item that ends
-  "We need this even without that job."
-  The line that's written for a gap has "That policy covers only …" whenever rule 8 calls for it.
-  The proof doesn't cover that other items lack those two sentences, the order of an item's
-  sentences, the wording of a cause, a date or an amount, or the text around the lists. For a
-  policy that's too small, both amounts are part of the cause's wording, and so are only tested.
+  other supplier gets one.
+  - Each gap has an item in the text, with its paperwork, needed amount and cause.
+  - Every item is for a gap, none comes twice in its list, and the count of them is right.
+  - Each routine gap is in the routine list, or else in the list of each job that has it. There its
+    item ends "We need this even without that job."
+  - An item is drafted with "That policy covers only …" whenever rule 8 calls for it. That this
+    sentence reaches the message is only tested.
 - **The rest of an order** (reminders.stet, harms.stet, rule 17). The jobs that are picked to follow an
   order's last list are just the firm's own bookings with that number that aren't Finished and have
-  no list. None is picked to follow any other list. A paragraph is written just when some are picked,
-  and it's in the message's text. Writing those jobs into it, their order, that none comes twice,
-  and the paragraph's place in the text are only tested.
+  no list. None is picked to follow any other list. If some are picked, the message has a paragraph
+  for them. That it names those jobs is only tested.
 - **A lower amount's days** (shortfalls.stet, rule 7). On each day of a run that amount is the most
   in force, and it isn't on the day before or after. The runs are in order and apart. Each has a day
   of the given gaps, and none of their days at that amount is left out. Picking an item's gaps, and
   writing the runs into it, are only tested.
-- **A supplier's state in the list** (reminders.stet) is *Incomplete* exactly when a usual need has
-  neither a sufficient document nor a waiver today, and *On a waiver* when some lack a document today
-  and all of those are waived. It's *In order* exactly when the supplier routinely owes nothing.
+- **A supplier's state in the list** (reminders.stet). It's *Incomplete* exactly when a usual need has
+  neither a sufficient document nor a waiver today. It's *On a waiver* when some usual needs lack a
+  sufficient document today, and all of those are waived. It's *In order* exactly when the supplier
+  routinely owes nothing.
 - **Changes** (register.stet, outcomes.stet). A change that's accepted does what it says, and leaves
   all else as it was and in its order. New details keep a supplier's paperwork. A deleted requirement
   takes with it just the needs, documents and waivers that name it. A deleted kind of work or site is
   taken off each supplier, whose paperwork stays. That a fair change is accepted is only tested.
-- **Harms** (harms.stet). A waiver never makes a supplier cleared. A cleared supplier stays so if it
-  sends more documents. A blocked one stays so if the job is made longer. Just the cleared have no
-  gap, and just the blocked have one that isn't waived. A supplier that's asked for nothing is
-  cleared for its own work at its usual sites, throughout the days ahead. A booking is At risk if the
-  job check would block its firm for any part of what's left. The gaps gathered for a firm have each
-  undocumented day that's left of its bookings, and come with no order number but its own.
+- **Harms that can't happen** (harms.stet).
+  - A waiver never makes a supplier cleared.
+  - A cleared supplier stays so if it sends more documents. A blocked one stays so if the job is made
+    longer.
+  - Just the cleared have no gap, and just the blocked have one that isn't waived.
+  - A supplier that's asked for nothing is cleared for its own work at its usual sites, throughout the
+    days ahead.
+  - A booking is At risk if the job check would block its firm for any part of what's left.
+  - The gaps gathered for a firm miss no uncovered day that's left of its bookings, and come with no
+    other firm's booking.
+
+**The proofs cover what's picked for a message, and little of its text.** These are only tested:
+
+- That the text says nothing more. That includes naming no other firm's booking (rule 14) and no
+  Finished one in "Order … also includes" (rule 17), and adding no sentence that doesn't apply.
+- That each list is under the right job's heading, and that no job comes twice.
+- The order of the lists, the paragraphs, the jobs and an item's sentences.
+- The wording of a cause, a date or an amount. That includes both amounts for a policy that's too small.
 
 ## What's checked as it runs
 
