@@ -68,3 +68,76 @@ I tried each of these. They may be as you want them, but could hurt a user.
 7. **Will there be hundreds of sites?** With 1,000 suppliers, 25 kinds of work and 200 sites, the
    overview takes 8 s to open, and typing a date into it takes 20 s. With 300, 20 and 40, those take
    1 s and 2 s. The other screens open in about a second at either size.
+
+## January 8, 2027, second review, at ad6f36c
+
+The code is as the first review found it, so its bugs and questions stand. I looked where it didn't,
+and found five more bugs. Only the first is likely in everyday use.
+
+### What I tried
+
+All of it was in Chromium, on the built site, with real key presses and clicks where they mattered.
+
+- The supplier form's pickers, by mouse and by keyboard, and with 120 kinds of work. Ctrl+Z in
+  fields and forms, and 53 changes undone and redone. Searching the list of suppliers.
+- Back with each of the supplier, document, waiver and booking forms half filled in, Back after a
+  failed save, and coming back from another page after a second tab had saved.
+- Plain http under an intranet's name, blocked storage, going offline, odd addresses, a tab opened by
+  Ctrl+click, and closing the tab straight after a large save, with the clock then moved.
+- A message copied to the real clipboard, and mail links with `& # + % = '` and an emoji.
+- Backups with a byte order mark, in other encodings, or with amounts written in other ways. Names
+  with characters that can't be seen.
+- One caterer with 399 documents and 4,095 bookings. No screen took over 3 s.
+- The screens other than Bookings in windows from 320 to 1,024 pixels wide, and long forms in short ones.
+
+### Bugs, worst first
+
+1. **A site or a kind of work that's typed into a supplier's form is dropped without a word.**
+   - Input: in the sample, open Juniper Kitchen and press **Edit details**. Type "Harbor Lab" into
+     **Usual sites**, without picking it from the list, and press **Save**. The words stay in the
+     field until then, even after a click in another field.
+   - Right answer: the Lab is saved, or the form says that it has to be picked. With the Lab, Juniper
+     is Incomplete and gets a message with 2 items.
+   - What it did: it said "Saved Juniper Kitchen." and left the Lab out, so Juniper is "In order" and
+     isn't chased. A new supplier filled in by Tab, with "Roofing" typed under **Work that it does**,
+     is saved with no work and is in no job check. "Plumbing", which isn't on the list, goes in the
+     same way. Back drops such text without asking, too.
+2. **A name with a no-break space gets past the check for repeated names.**
+   - Input: in the sample, add a site, and paste "Harbor Lab" with U+00A0 for its space, as text from
+     a web page or an email may have. Tick nothing, and save.
+   - Right answer: "“Harbor Lab” is already on the register.", as with an ordinary space.
+   - What it did: the job check offers two sites that look the same. For Catering, one blocks both
+     firms and the other clears both. Suppliers can be doubled in the same way, or with U+200B, and
+     U+200B alone is accepted as a supplier's name.
+3. **A long form's refusal can be out of sight.**
+   - Input: have 15 sorts of paperwork, in a window of 1,280 by 650. Edit Harbor Lab, type
+     "10,000,000.00" as the minimum for General liability, and press Enter.
+   - Right answer: the reason for the refusal comes into view.
+   - What it did: nothing in sight changed. The reason was at the foot of the form, below the
+     window's edge.
+4. **After a failed save, every other press of Back does nothing.**
+   - Input: fill the browser's storage, and make a change, so that "This browser couldn't save your
+     changes" shows. Go to Bookings, Overview and Requirements, and press Back four times.
+   - Right answer: each press goes back one screen, since a change of screen loses nothing.
+   - What it did: it showed Requirements, Overview, Overview and Bookings, and asked nothing.
+5. **Agreeing to "Leave without saving?" doesn't leave the form.**
+   - Input: from Suppliers, open Volt Brothers, press **Add document**, and type a policy number.
+     Press Back, and answer OK.
+   - Right answer: the form closes, as **Edit details** does.
+   - What it did: the screen behind changed, but the form stayed open over it with its entries, and
+     the next Back asked again. The forms for a waiver and a booking stay open too.
+
+Whoever fixes the first review's bugs should try these as well:
+
+- Its bug 1: the unreadable text keeps its room for good. After a register of 1.98 MB was unreadable
+  and then restored, one of 3.3 MB that had saved before no longer did, even after **Empty the register**.
+- Its bug 2: "Delete General liability to Jun 1, 2027?" still said that after another tab had extended
+  the policy to 2030, and then deleted it.
+
+### For the owner to decide
+
+1. **Should a backup hold the notice?** With "Expiring within" at 90 days, the sample has 6 messages.
+   Its backup, restored in another browser, has 4, since the notice there is 30 days. Nothing says so.
+2. **Should "Download a backup" be offered while the saved register is unreadable?** It gives the
+   sample, under the same file name as a real backup of that day. One change to the sample, such as a
+   trial booking, also ends the warning for good, and only the menu then tells of the unreadable text.
