@@ -1,6 +1,7 @@
 // The sentences of an item, as staff would send them.
 import test_tabs { BrowserTab, css, role }
 import ../one_firm { open_with_ash, policy, waived }
+import ../page_helpers { gaps_of }
 
 with test_tabs
 
@@ -129,4 +130,32 @@ test "a job that's over can be ticked, and its days are asked for" {
       "Liability: Covers $1,000,000, but $5,000,000 is needed. The lower amount applies to Jan 1 – Jan 31, 2027.",
     ],
   }
+}
+
+// What Ash's card says is wrong with a job at the Office.
+fn cause_for(tab: BrowserTab, first: Str, last: Str) -> Text {
+  tab.type("Site", "Office")
+  tab.type("Job starts", "2027-{first}")
+  tab.type("Job ends", "2027-{last}")
+  gaps_of(tab, "Ash")[2]
+}
+
+test "a policy that has started isn't spoken of as still to come" {
+  (start, said) = each(
+    ("02-19", "Didn't start until Feb 19, 2027."),
+    ("03-01", "Didn't start until Mar 1, 2027."),
+    ("03-02", "Doesn't start until Mar 2, 2027."),
+  )
+  tab = open_with_ash([policy(1_000_000, start, "12-31")])
+  expect cause_for(tab, "01-20", "01-30") == said
+  tick(tab)
+  expect lists(tab).for_job[0].starts_with("Liability (at least $1,000,000): {said}")
+}
+
+test "nor is a renewal that has" {
+  tab = open_with_ash([policy(1_000_000, "01-01", "02-23"), policy(1_000_000, "02-27", "12-31")])
+  said = "Expired on Feb 23, 2027, and the next didn't start until Feb 27, 2027."
+  expect cause_for(tab, "02-19", "03-11") == said
+  tick(tab)
+  expect lists(tab) == Lists { for_job: ["Liability (at least $1,000,000): {said}"] }
 }
