@@ -241,20 +241,22 @@ fn short_days(supplier: Supplier, needed: [Need], span: Span) -> List<ShortDay> 
 
 // Walks the calendar to the nearest covered day on each side.
 fn nearest_dates(terms: [Span], day: Day) -> Text {
-  var before = "", after = ""
+  var before = "", after = "", has_started = false
   for other in 0..=24 {
     if not terms.any(it => is_in(it, other)) { continue }
     if other < day {
       before = "{if other < today { "Expired" } else { "Expires" }} on {wording.date(other)}"
     } else if after == "" {
       after = "start until {wording.date(other)}"
+      has_started = other <= today
     }
   }
 
   match (before != "", after != "") {
-    (true, true) => "{before}, and the next doesn't {after}."
+    (true, true) =>
+      "{before}, and the next {if has_started { "didn't" } else { "doesn't" }} {after}."
     (true, false) => "{before}."
-    (false, true) => "Doesn't {after}."
+    (false, true) => "{if has_started { "Didn't" } else { "Doesn't" }} {after}."
     (false, false) => "Nothing is on file."
   }
 }

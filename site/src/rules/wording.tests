@@ -1,4 +1,4 @@
-import ./fixtures { days, document, firm, waiver }
+import ./fixtures { Few, Paper, days, document, firm, firm_with, waiver }
 import ./needs { Need }
 import ./suppliers { Document }
 
@@ -39,6 +39,19 @@ test "a policy that's too small and then runs out makes two gaps" {
 test "a document hasn't expired on its last day" {
   expect said_of([policy(0, 4)]) == ["Jan 10 – Jan 20, 1970: Expires on Jan 5, 1970."]
   expect said_of([policy(0, 3)]) == ["Jan 10 – Jan 20, 1970: Expired on Jan 4, 1970."]
+}
+
+test "each day that a cause names has the right tense" (papers: List<Paper>, today: Few) {
+  for gap in gaps.find(firm_with(papers), [Need { ..liability, minimum: 1 }], days(0, 24)) {
+    said = cause(gap, today).lower_ascii()
+    for day in 0..=24 {
+      named = date(day).lower_ascii()
+      wrong_end = if day < today { "expires on" } else { "expired on" }
+      wrong_start = if day <= today { "doesn't start until" } else { "didn't start until" }
+      expect not said.contains("{wrong_end} {named}")
+      expect not said.contains("{wrong_start} {named}")
+    }
+  }
 }
 
 test "the waived part of a gap is told apart from the rest" {
