@@ -104,6 +104,8 @@ The last 50 changes can be undone, until you reload or another tab makes a chang
 18. A firm's card on the job check says "Booked: …" even once it's blocked. A booking whose firm is no
     longer listed for the work still has its gaps chased, and its card stops saying so once it's
     Finished. A card on Bookings keeps the job's dates together on one line.
+19. A document that starts today or earlier "didn't start until" that day, and a later one "doesn't",
+    on every screen and in messages.
 
 SPEC.md leaves these open, so they're choices that the owner may want to change:
 

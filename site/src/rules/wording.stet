@@ -28,7 +28,10 @@ pub fn cause(gap: Gap, today: Day) -> Text {
     :missing => "Nothing is on file."
     :too_low(held) => "Covers {money.show(held)}, but {money.show(gap.need.minimum)} is needed."
     :ends(last) => "{expiry(last, today)}."
+    :starts_late(first) if first <= today => "Didn't start until {date(first)}."
     :starts_late(first) => "Doesn't start until {date(first)}."
+    :lapse(last, next) if next <= today =>
+      "{expiry(last, today)}, and the next didn't start until {date(next)}."
     :lapse(last, next) => "{expiry(last, today)}, and the next doesn't start until {date(next)}."
   }
 }
