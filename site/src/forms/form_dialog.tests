@@ -1,5 +1,5 @@
 import test_tabs { open_tab, role }
-import ../page_helpers { Form, fill_in }
+import ../page_helpers { Form, fill_in, problem }
 
 with test_tabs
 
@@ -43,4 +43,15 @@ test "a choice in a picker counts as unsaved work, even after a failed save" {
   tab.click(role(:option, "Harbor Lab"))
   tab.back()
   expect tab.browser_messages() == ["Leave without saving?"] and tab.address() == "/suppliers"
+}
+
+test "a zero-width space doesn't fill a field" {
+  (form, field, refusal) = each(
+    (Form.supplier, "Name", "Give it a name."),
+    (Form.waiver, "Approved by", "Say who approved the waiver."),
+    (Form.booking, "Order number", "Give an order number."),
+  )
+  tab = fill_in(form, "New words")
+  tab.type(field, "\u{200b}")
+  expect problem(tab) == refusal
 }

@@ -201,3 +201,15 @@ test "a reload doesn't throw away a change that couldn't be saved unasked" {
   tab.reload()
   expect tab.browser_messages() == ["Leave site?"]
 }
+
+test "a backup with names that look the same, or an order number that looks blank, still restores" {
+  tab = open_tab("/")
+  tab.click("Keep this one")
+  backup = saved_json(tab).replace("Head Office", "Harbor\u{a0}Lab").replace("PO-1041", "\u{200b}")
+  drop_backup(tab, backup)
+  tab.click("Replace")
+  tab.reload()
+  expect saved_json(tab) == backup and tab.count(role(:alert)) == 0
+  expect board(tab)
+    == ["Northgate Exteriors, Summit Roofing", "Ironwood Contractors", "Copper & Slate"]
+}

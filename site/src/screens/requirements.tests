@@ -67,3 +67,10 @@ test "a tab carries on when another deletes the site and the requirement that it
   tab.click("Cancel")
   expect tab.value("Site") == "lab" and tab.texts(css(".count")) == ["2", "1", "1"]
 }
+
+test "a site can't be doubled with a no-break space" {
+  tab = open_tab("/requirements")
+  tab.click("Add site")
+  tab.type("Name", "Harbor\u{a0}Lab")
+  expect problem(tab) == "“Harbor Lab” is already on the register."
+}

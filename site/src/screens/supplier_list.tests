@@ -114,3 +114,10 @@ test "a new supplier can be saved after another tab deletes the site that was pi
   other.click(role(:button, "Delete"))
   expect problem(tab) == "" and tab.texts(css("h1")) == ["Apex"]
 }
+
+test "a zero-width space doesn't make a new name" {
+  tab = open_tab("/suppliers")
+  tab.click("Add supplier")
+  tab.type("Name", "Volt Brothers\u{200b}")
+  expect problem(tab) == "“Volt Brothers” is already on the register."
+}
