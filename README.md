@@ -106,6 +106,17 @@ The last 50 changes can be undone, until you reload or another tab makes a chang
     Finished. A card on Bookings keeps the job's dates together on one line.
 19. A document that starts today or earlier "didn't start until" that day, and a later one "doesn't",
     on every screen and in messages.
+20. A form goes by how text looks when it checks for a repeated name, or for a blank in a field that
+    must be filled. Capitals don't count, and several spaces count as one.
+    - **Every kind of space is an ordinary one.** That's Unicode's White_Space, such as a tab, the
+      no-break space U+00A0, U+2000–U+200A and U+3000, and also the blank Braille cell U+2800.
+    - **Characters that draw nothing are ignored.** Those are Unicode's Default_Ignorable_Code_Point,
+      such as the zero-width space U+200B, joiners, the soft hyphen, direction marks, variation
+      selectors and U+FEFF, and also the other control characters and U+FFF9–U+FFFC.
+    - **Look-alike letters aren't caught,** such as a Cyrillic "А" for a Latin "A".
+    - Such characters are still saved, so order numbers match only exactly (rule 17).
+    - A register or a backup that has such text still opens. A form then saves one of two names that
+      look the same only once it's been changed.
 
 SPEC.md leaves these open, so they're choices that the owner may want to change:
 

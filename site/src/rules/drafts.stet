@@ -4,6 +4,7 @@ import time { Date }
 import unicode
 import ./bookings { Booking }
 import ./clearance { Job }
+import ./looks
 import ./money { Amount }
 import ./needs { Checklist, Id, Need, Requirement, Scope }
 import ./register { Register }
@@ -132,9 +133,8 @@ fn Line.need(self) -> Need {
 }
 
 fn unused_name(typed: Str, taken: [Text]) -> Text {
-  // A page draws two spaces as one, so they mustn't tell two names apart.
   name = filled(typed, "Give it a name.").words().list().join(" ")
-  if taken.first_where(it => unicode.name_key(it) == unicode.name_key(name)) is some(twin) {
+  if taken.first_where(it => looks.is_same_name(it, name)) is some(twin) {
     fail mistake("“{twin}” is already on the register.")
   }
 
@@ -160,7 +160,6 @@ fn amount_of(typed: Str, what: Str) -> Amount {
 }
 
 fn filled(typed: Str, message: Str) -> Text {
-  text = unicode.trim(typed)
-  if text.is_empty() { fail mistake(message) }
-  text
+  if looks.is_blank(typed) { fail mistake(message) }
+  unicode.trim(typed)
 }
