@@ -1,5 +1,5 @@
-import test_tabs { open_tab, role }
-import ../page_helpers { Form, fill_in, problem }
+import test_tabs { css, open_tab, role }
+import ../page_helpers { Form, fill_in, problem, saved_json }
 
 with test_tabs
 
@@ -54,4 +54,25 @@ test "a zero-width space doesn't fill a field" {
   tab = fill_in(form, "New words")
   tab.type(field, "\u{200b}")
   expect problem(tab) == refusal
+}
+
+// This finds the fields on the page, so it covers any that a form is given later.
+test "words in any field of any form are unsaved work, and are saved or else refused" {
+  set_time_limit(120s)
+  form = Form.all[each(0..Form.all.size)]
+  first = fill_in(form, "New words")
+  var fields = first.texts(css("form label:has(input:not([type])), form label[for]"))
+  if form == :checklist { fields.push("Minimum for General liability") }
+  expect fields.size == first.count(css("form input:not([type=date]):not([type=checkbox])"))
+
+  for field in fields {
+    tab = open_tab(form.address, browser: field)
+    tab.click("Messages")
+    tab.back()
+    tab.click("Edit {form.record}")
+    tab.type(field, "Zebra")
+    tab.forward()
+    expect tab.browser_messages() == ["Leave without saving?"]
+    if problem(tab) == "" { expect saved_json(tab).contains("Zebra") }
+  }
 }
