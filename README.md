@@ -117,6 +117,10 @@ The last 50 changes can be undone, until you reload or another tab makes a chang
     - Such characters are still saved, so order numbers match only exactly (rule 17).
     - A register or a backup that has such text still opens. A form then saves one of two names that
       look the same only once it's been changed.
+21. **A form that says "Saved" has dropped nothing that's typed in its fields.** Text that's left in a
+    supplier's work or usual sites counts as picked if it names exactly one of that field's choices
+    (rule 20). Blank text is ignored. Any other is refused, and is unsaved work until it's cleared.
+    An amount goes out of the form with its field, if a certificate is chosen or a need is unticked.
 
 SPEC.md leaves these open, so they're choices that the owner may want to change:
 

@@ -3,22 +3,22 @@ import router
 import text_search
 import widgets/combobox { MultiSelect, Option }
 import ../office
-import ../rules/drafts
+import ../rules/drafts { SupplierDraft }
 import ../rules/needs { Checklist, Id }
 import ../rules/register { Register }
 import ../rules/suppliers { Supplier }
 import ./form_dialog { FormDialog, submit }
 
 pub view SupplierForm(start: Supplier, on.close) {
-  var draft = start
+  var draft = SupplierDraft { details: start }
   var problem: Text? = none
   live is_new = start.name == ""
 
   fn save(seen: Register) {
     @problem = submit(
-      "Saved {@draft.name.trim()}.",
+      "Saved {@draft.details.name.trim()}.",
       seen,
-      () => :put_details(drafts.finish_supplier(@draft, office.book)),
+      () => :put_details(@draft.finish(office.book)),
     )
     if @problem is not none { return }
     on.close()
@@ -28,15 +28,17 @@ pub view SupplierForm(start: Supplier, on.close) {
   <FormDialog
     title={if @is_new { "New supplier" } else { start.name }}
     problem={@problem}
-    is_edited={@draft != start}
+    is_edited={@draft.differs_from(start)}
     on.save={save(value)}
     on.close={on.close()}
   >
-    <label>"Name" <input value={edit @draft.name}/></label>
+    <label>"Name" <input value={edit @draft.details.name}/></label>
     <div class="pair">
-      <label>"Contact person" <input placeholder="Optional" value={edit @draft.contact}/></label>
       <label>
-        "Email" <input inputmode="email" placeholder="Optional" value={edit @draft.email}/>
+        "Contact person" <input placeholder="Optional" value={edit @draft.details.contact}/>
+      </label>
+      <label>
+        "Email" <input inputmode="email" placeholder="Optional" value={edit @draft.details.email}/>
       </label>
     </div>
     <Picker
@@ -44,21 +46,30 @@ pub view SupplierForm(start: Supplier, on.close) {
       label="Work that it does"
       hint="It's only considered for these kinds of work."
       among={office.kinds_of_work}
-      ids={edit @draft.checklists}
+      search={edit @draft.work}
+      ids={edit @draft.details.checklists}
     />
     <Picker
       id="usual-sites"
       label="Usual sites"
       hint="Its messages ask for what these need. It can still be checked for any site."
       among={office.sites}
-      ids={edit @draft.checklists}
+      search={edit @draft.site}
+      ids={edit @draft.details.checklists}
     />
   </FormDialog>
 }
 
-// Chooses which of `among` are in `ids`, and leaves the other ids alone.
-view Picker(id: HtmlName, label: Str, hint: Str, among: [Checklist], edit ids: List<Id>) {
-  var search = ""
+// Chooses which of `among` are in `ids`, and leaves the other ids alone. `search` follows the
+// text in the field.
+view Picker(
+  id: HtmlName,
+  label: Str,
+  hint: Str,
+  among: [Checklist],
+  edit search: Text,
+  edit ids: List<Id>,
+) {
   live options = among.map(it => Option { value: it.id, label: it.name })
 
   fn choose(chosen: [Option]) {

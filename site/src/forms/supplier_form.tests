@@ -1,4 +1,4 @@
-import test_tabs { BrowserTab, css, open_tab }
+import test_tabs { BrowserTab, css, open_tab, role }
 import ../page_helpers { board, cells, keep_sample, problem, saved_json }
 
 with test_tabs
@@ -33,6 +33,17 @@ test "so is a kind of work" {
   tab.click("Save")
   tab.click("Job check")
   expect board(tab)[2] == "Ash, Copper & Slate"
+}
+
+test "Save can be pressed straight after typing, while the list is open" {
+  (field, text) = each(("Work that it does", "Roofing"), ("Usual sites", "Harbor Lab"))
+  tab = open_tab("/suppliers/juniper")
+  tab.resize(1280, 800)
+  tab.click("Edit details")
+  tab.type(field, text)
+  expect not tab.bounding_box(role(:option, text)).overlaps(tab.bounding_box("Save"))
+  tab.click("Save")
+  expect tab.texts(css(".year .badge")).has(text)
 }
 
 test "text that isn't one of the field's choices is refused until it's cleared" {

@@ -91,14 +91,50 @@ pub fn BookingDraft.finish(self) -> Booking {
   }
 }
 
-pub fn finish_supplier(typed: Supplier, book: Register) -> Supplier {
+// `work` and `site` are what's been typed into the two pickers, but not picked.
+pub data SupplierDraft { details: Supplier, work: Text = "", site: Text = "" }
+
+pub fn SupplierDraft.differs_from(self, start: Supplier) -> Bool {
+  @details != start or not looks.is_blank(@work) or not looks.is_blank(@site)
+}
+
+pub fn SupplierDraft.finish(self, book: Register) -> Supplier {
+  // Nothing that's left in a picker is dropped, and nor is a pick that's still on the register.
+  claim if succeeds { is_listed_for(result, @work, :work, book) }
+  claim if succeeds { is_listed_for(result, @site, :site, book) }
+  claim if succeeds {
+    every id in @details.checklists {
+      if book.checklists.any(it => it.id == id) { result.checklists.has(id) }
+    }
+  }
+
+  typed = @details
   name = unused_name(typed.name, book.suppliers.filter(it => it.id != typed.id).map(it => it.name))
   address = unicode.trim(typed.email)
   if address != "" and Email.read(address) is none { fail mistake("That isn't an email address.") }
 
   // The form no longer shows a kind of work or a site that another tab has deleted.
-  checklists = typed.checklists.filter(id => book.checklists.any(it => it.id == id))
+  var checklists = typed.checklists.filter(id => book.checklists.any(it => it.id == id))
+  pick(edit checklists, @work, book.checklists_for(:work))
+  pick(edit checklists, @site, book.checklists_for(:site))
   Supplier { ..typed, name, contact: unicode.trim(typed.contact), email: address, checklists }
+}
+
+spec fn is_listed_for(supplier: Supplier, typed: Str, scope: Scope, book: Register) -> Bool {
+  looks.is_blank(typed) or any named in book.checklists {
+    named.scope == scope
+      and looks.is_same_name(named.name, typed)
+      and supplier.checklists.has(named.id)
+  }
+}
+
+fn pick(edit ids: List<Id>, typed: Str, choices: [Checklist]) {
+  if looks.is_blank(typed) { return }
+  [named] = choices.filter(it => looks.is_same_name(it.name, typed)) else fail mistake(
+    "“{unicode.trim(typed)}” isn't on the list. Pick one from the list, or clear it."
+  )
+
+  if not ids.has(named.id) { ids.push(named.id) }
 }
 
 pub fn finish_requirement(typed: Requirement, book: Register) -> Requirement {

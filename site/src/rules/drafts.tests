@@ -30,7 +30,10 @@ test "so is a booking" (span: Span) {
 
 test "so are a supplier and a requirement" {
   book = office()
-  for supplier in book.suppliers { expect finish_supplier(supplier, book) == supplier }
+  for supplier in book.suppliers {
+    expect SupplierDraft { details: supplier }.finish(book) == supplier
+  }
+
   for requirement in book.requirements {
     expect finish_requirement(requirement, book) == requirement
   }
@@ -55,8 +58,25 @@ test "a new supplier is filed with just those of its picks that are still on the
     if is_picked and not is_deleted { left.push(checklist.id) }
   }
 
-  filed = book.after(:put_details(finish_supplier(typed, book)))
+  filed = book.after(:put_details(SupplierDraft { details: typed }.finish(book)))
   expect filed.suppliers.last()?.checklists == left
+}
+
+test "text that's left in a picker counts as picked if it names just one of its choices" {
+  var book = office()
+  untouched = SupplierDraft { details: Supplier { id: "ash", name: "Ash", checklists: ["office"] } }
+  both = SupplierDraft { ..untouched, work: " ROOFING\u{200b}", site: "harbor\u{a0} lab" }
+  expect both.finish(book).checklists == ["office", "roofing", "lab"]
+  for site in ["head office", " \u{200b}"] {
+    expect SupplierDraft { ..untouched, site }.finish(book) == untouched.details
+  }
+
+  book.checklists.push(Checklist { id: "twin", scope: :site, name: "Harbor\u{a0}Lab" })
+  for site in ["Harbor Lab", "Head", "Roofing", "Every job"] {
+    expect SupplierDraft { ..untouched, site }.finish(book) fails Mistake {
+      message: "“{site}” isn't on the list. Pick one from the list, or clear it.",
+    }
+  }
 }
 
 const spaces = " \t\n\r\u{85}\u{a0}\u{1680}\u{2000}\u{2001}\u{2002}\u{2003}\u{2004}\u{2005}\u{2006}"
@@ -74,7 +94,7 @@ fn add_beside(sort: Named, taken: Str, typed: Str) -> Text {
   match sort {
     :supplier => {
       book.suppliers.push(Supplier { id: "old", name: taken })
-      finish_supplier(Supplier { id: "new", name: typed }, book).name
+      SupplierDraft { details: Supplier { id: "new", name: typed } }.finish(book).name
     }
     :requirement => {
       book.requirements.push(Requirement { id: "old", name: taken, kind: :insurance })
