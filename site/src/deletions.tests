@@ -1,0 +1,61 @@
+// A deletion's question stays open while another tab changes the register.
+import test_tabs { BrowserTab, open_tab, role }
+import ./page_helpers { enter_dates, keep_sample, saved_json }
+
+with test_tabs
+
+// Agrees to the question, and expects that to change nothing.
+fn expect_refusal(tab: BrowserTab, answer: Str = "Delete") {
+  before = saved_json(tab)
+  tab.click(role(:button, answer))
+  expect saved_json(tab) == before
+  expect tab.is_visible("That has changed since you were asked, so it wasn't deleted.")
+}
+
+test "paperwork doesn't take a document that its question didn't count" {
+  keep_sample()
+  (tab, other) = (open_tab("/requirements"), open_tab("/suppliers/volt"))
+  tab.click("Add paperwork")
+  tab.type("Name", "Auto")
+  tab.click("Save")
+  tab.click("Delete Auto")
+  expect tab.is_visible("No job will need it any more. 0 documents and 0 waivers will go with it.")
+  other.click("Add document")
+  other.type("Requirement", "Auto")
+  enter_dates(other, "2027-01-01", "2027-12-31")
+  other.type("Coverage", "1m")
+  other.click("Save")
+  expect_refusal(tab)
+
+  tab.click("Delete Auto")
+  expect tab.is_visible("No job will need it any more. 1 document and 0 waivers will go with it.")
+  other.visit("/suppliers/juniper")
+  other.click("Edit details")
+  other.type("Contact person", "Kim Lee")
+  other.click("Save")
+  tab.click(role(:button, "Delete"))
+  expect not saved_json(tab).contains("Auto") and saved_json(tab).contains("Kim Lee")
+}
+
+test "a document isn't deleted if it's been extended meanwhile" {
+  keep_sample()
+  (tab, other) = (open_tab("/suppliers/ironwood"), open_tab("/suppliers/ironwood"))
+  tab.click("Delete Hazmat training to Mar 21, 2027")
+  other.click("Edit Hazmat training to Mar 21, 2027")
+  other.type("Last day", "2030-03-21")
+  other.click("Save")
+  expect_refusal(tab)
+}
+
+test "nor is a supplier that's been given a waiver" {
+  keep_sample()
+  (tab, other) = (open_tab("/suppliers/ironwood"), open_tab("/suppliers/ironwood"))
+  tab.click("Delete supplier")
+  other.click("Add waiver")
+  other.type("Requirement", "Roofing license")
+  enter_dates(other, "2027-04-01", "2027-04-30")
+  other.type("Reason", "Urgent")
+  other.type("Approved by", "Lee")
+  other.click("Save")
+  expect_refusal(tab)
+}
