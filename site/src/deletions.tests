@@ -1,6 +1,8 @@
 // A deletion's question stays open while another tab changes the register.
 import test_tabs { BrowserTab, open_tab, role }
-import ./page_helpers { enter_dates, keep_sample, saved_json }
+import ./page_helpers {
+  Form, drop_backup, enter_dates, fill_in, from_menu, keep_sample, saved_json,
+}
 
 with test_tabs
 
@@ -58,4 +60,43 @@ test "nor is a supplier that's been given a waiver" {
   other.type("Approved by", "Lee")
   other.click("Save")
   expect_refusal(tab)
+}
+
+test "whatever the question is about, it's refused just if that has changed, heard of or not" {
+  form = Form.all[each(0..Form.all.size)]
+  keep_sample()
+  other = fill_in(form, "New words")
+  other.click("Save")
+  changed = saved_json(other)
+  other.click("Undo")
+  original = saved_json(other)
+  other.close()
+
+  // No form's record, nor anything that goes with one, has to do with Juniper's contact.
+  tab = open_tab(form.address)
+  is_heard = each(true, false)
+  delete = if form == :supplier { "Delete supplier" } else { "Delete {form.record}" }
+  tab.click(delete)
+  tab.store(:unsent, "register", changed, is_heard: is_heard)
+  expect_refusal(tab)
+
+  tab.store(:unsent, "register", original)
+  tab.click(delete)
+  tab.store(:unsent, "register", original.replace("Ben Carter", "Kim Lee"), is_heard: is_heard)
+  tab.click(role(:button, "Delete"))
+  expect saved_json(tab).size < original.size - 20 and saved_json(tab).contains("Kim Lee")
+}
+
+test "the whole register isn't replaced if any of it has changed" {
+  keep_sample()
+  tab = open_tab("/")
+  original = saved_json(tab)
+  match each(0..=2) {
+    0 => from_menu(tab, "Empty the register")
+    1 => from_menu(tab, "Load the sample")
+    else => drop_backup(tab, original)
+  }
+
+  tab.store(:unsent, "register", original.replace("Ben Carter", "Kim Lee"))
+  expect_refusal(tab, "Replace")
 }
