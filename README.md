@@ -121,6 +121,12 @@ The last 50 changes can be undone, until you reload or another tab makes a chang
     supplier's work or usual sites counts as picked if it names exactly one of that field's choices
     (rule 20). Blank text is ignored. Any other is refused, and is unsaved work until it's cleared.
     An amount goes out of the form with its field, if a certificate is chosen or a need is unticked.
+22. **Nothing is deleted beyond what staff were asked about.** A deletion is refused if the record, or
+    what would go with it, has changed or gone since its question appeared. Other changes don't stop it.
+    - Paperwork takes its needs, documents and waivers. A kind of work or a site takes its needs, and
+      its place on each supplier. A supplier takes its details, documents and waivers.
+    - Emptying the register, restoring a backup and loading the sample take everything, so a change
+      to any record stops them.
 
 SPEC.md leaves these open, so they're choices that the owner may want to change:
 

@@ -11,6 +11,7 @@ import ./rules/sample
 
 const storage_key = "register"
 const not_saved = "This browser couldn't save that change."
+pub const has_changed = "That has changed since you were asked, so it wasn't deleted."
 
 // This area outlasts a browser that crashes just after a save.
 live saved = storage.slot(
@@ -53,11 +54,11 @@ pub fn saved_text() -> Text { Storage.get(:unsent, storage_key) else "" }
 // Another tab has changed what this one would replace.
 pub data Overtaken {}
 
-// Makes the change, and shows `news` with a button that undoes it. A form passes the register that
-// it was opened on as `seen`.
-pub fn make(change: Change, news: Str, seen: read Register? = none) {
+// Makes the change, and shows `news` with a button that undoes it. `seen` is the register as it was
+// when the form or the question appeared.
+pub fn make(change: Change, news: Str, seen: Register) {
   before = @saved.change(newest => {
-    if seen is some(opened) and newest.has_changed_since(opened, change) { fail Overtaken {} }
+    if newest.has_changed_since(seen, change) { fail Overtaken {} }
     next = newest.after(change)
     replace(edit newest, next)
   })
@@ -73,13 +74,14 @@ pub action remove(change: Change, name: Text, detail: Text = "") {
   {
     // There's no use in asking about something that can't be deleted.
     @book.check(change)
+    seen = copy @book
     if await dialog.confirm("Delete {name}?", detail, accept: "Delete", is_destructive: true) {
-      make(change, "Deleted {name}.")
+      make(change, "Deleted {name}.", seen)
     }
   } catch refusal {
     match refusal {
       Refused(rule) => toasts.show(rule.message)
-      else => toasts.show("That was deleted in another tab.")
+      else => toasts.show(has_changed)
     }
   }
 }

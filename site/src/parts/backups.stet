@@ -6,6 +6,7 @@ import time { Date }
 import uploads
 import widgets/dialog
 import widgets/menus { MenuItem }
+import widgets/toasts
 import ../calendar
 import ../office
 import ../rules/register { Register }
@@ -46,7 +47,7 @@ pub view Banner() {
     <div class="sample row screen-only">
       <span>"This is a sample register, to try things on."</span>
       <button class="link" on.click={start_empty()}>"Start your own"</button>
-      <button class="link" on.click={office.make(:adopt_sample, "It's your register now.")}>
+      <button class="link" on.click={office.make(:adopt_sample, "It's your register now.", office.book)}>
         "Keep this one"
       </button>
     </div>
@@ -96,6 +97,7 @@ fn start_empty() { replace_with(Register.empty(), "an empty one") }
 action replace_with(other: Register, what: Text) {
   skip if running
 
+  seen = copy office.book
   detail = "All of its suppliers, documents, requirements and bookings will go."
   if await dialog.confirm(
     "Replace this register with {what}?",
@@ -103,6 +105,8 @@ action replace_with(other: Register, what: Text) {
     accept: "Replace",
     is_destructive: true,
   ) {
-    office.make(:replace_all(other), "Replaced the register.")
+    office.make(:replace_all(other), "Replaced the register.", seen) catch _ {
+      toasts.show(office.has_changed)
+    }
   }
 }

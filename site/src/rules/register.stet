@@ -3,6 +3,7 @@ import json { Json }
 import unicode
 import ./bookings { Booking, was_booked }
 import ./clearance { Job, is_blocked_on }
+import ./losses
 import ./money { Amount }
 import ./needs { Checklist, Id, Requirement, Scope }
 import ./outcomes { has_details, is_outcome, lacks_checklist, lacks_requirement }
@@ -149,10 +150,12 @@ fn Register.check_booking(self, booking: Booking) {
   fail Refused { message: "{firm.name} is already booked for that job (order {twin.order})." }
 }
 
-// Whether the record that the change would put isn't as it was in `seen`. A form puts a whole
-// record, so it would then undo whatever had been done to that one meanwhile.
+// Whether what the change would replace or delete isn't as it was in `seen`. A form puts a whole
+// record, so it would then undo whatever had been done to that one meanwhile, and a deletion would
+// take something that staff weren't asked about.
 pub fn Register.has_changed_since(self, seen: Register, change: Change) -> Bool {
   @put_back(change) != seen.put_back(change)
+    or losses.taken_by(change, self) != losses.taken_by(change, seen)
 }
 
 // The change that would put back the record that this one replaces, if it replaces any.

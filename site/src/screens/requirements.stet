@@ -5,6 +5,7 @@ import ../forms/requirement_forms { ChecklistForm, RequirementForm }
 import ../frame { Frame }
 import ../office
 import ../parts/row_buttons { DeleteButton, EditButton }
+import ../rules/losses
 import ../rules/needs { Checklist, Requirement, Scope }
 import ../rules/wording
 
@@ -108,9 +109,8 @@ view ChecklistRow(checklist: Checklist, on.edit) {
 }
 
 fn delete_requirement(requirement: Requirement) {
-  firms = office.book.suppliers
-  documents = firms.sum(firm => firm.documents.count(it => it.requirement == requirement.id))
-  waivers = firms.sum(firm => firm.waivers.count(it => it.requirement == requirement.id))
+  loss = losses.taken_by(:remove_requirement(requirement.id), office.book)
+  (documents, waivers) = (loss.documents.size, loss.waivers.size)
   lost =
     "{documents.with_noun("document", "documents")} and {waivers.with_noun("waiver", "waivers")}"
   detail = "No job will need it any more. {lost} will go with it."
