@@ -204,6 +204,14 @@ proved never to panic, and nothing is proved of the screens.
   all else as it was and in its order. New details keep a supplier's paperwork. A deleted requirement
   takes with it just the needs, documents and waivers that name it. A deleted kind of work or site is
   taken off each supplier, whose paperwork stays. That a fair change is accepted is only tested.
+- **Deletions** (losses.stet, rule 22). If a deletion passes the check for changes, then each record,
+  need, document, waiver and supplier's work or site that it takes was there, just the same, in the
+  register that it's checked against. That this is the one staff saw, that the page makes the check,
+  and that other changes don't stop it, are only tested.
+- **A supplier's form** (drafts.stet, rule 21). If it's accepted, the supplier is listed for a choice
+  with the name that was left in each picker, unless that was blank, and for each pick that's still on
+  the register. What counts as blank or as the same name (rule 20) is only tested, and so is refusing
+  text that names two choices.
 - **Harms that can't happen** (harms.stet).
   - A waiver never makes a supplier cleared.
   - A cleared supplier stays so if it sends more documents. A blocked one stays so if the job is made

@@ -47,7 +47,10 @@ pub view Banner() {
     <div class="sample row screen-only">
       <span>"This is a sample register, to try things on."</span>
       <button class="link" on.click={start_empty()}>"Start your own"</button>
-      <button class="link" on.click={office.make(:adopt_sample, "It's your register now.", office.book)}>
+      <button
+        class="link"
+        on.click={office.make(:adopt_sample, "It's your register now.", office.book)}
+      >
         "Keep this one"
       </button>
     </div>
