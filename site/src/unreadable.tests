@@ -1,7 +1,7 @@
 // Recovering from a register that can't be read. Storage that's nearly full is Chromium's own.
 import json
 import test_tabs { BrowserTab, css, open_tab, role }
-import ./page_helpers { drop_backup, from_menu, saved_json }
+import ./page_helpers { drop_backup, fill_in, from_menu, problem, saved_json }
 import ./rules/fixtures { booking, days, document }
 import ./rules/register { Register }
 import ./rules/sample
@@ -119,4 +119,120 @@ test "the sample that stands in isn't offered as a backup" {
   from_menu(tab, "Empty the register")
   tab.click("Replace")
   expect menu(tab).has("Download a backup")
+}
+
+// Where the unreadable text is. The page has kept several since before it offered more than one.
+type Place = in_register | kept | in_register_and_two_kept
+
+type Room = for_both | for_backup_alone | for_neither
+
+// Each text is about 100 KB. Storage is then filled, apart from `free` characters.
+fn open_crowded(place: Place, free: Int) -> (BrowserTab, List<Text>) {
+  keys: List<Text> = match place {
+    :in_register => ["register"]
+    :kept => ["register.unread"]
+    :in_register_and_two_kept => ["register", "register.unread", "register.unread.2"]
+  }
+
+  texts = keys.map(key => "{key}: {"d\u{e9}g\u{e2}t \u{1f4a5}".repeat(12_500)}")
+  tab = open_tab("/suppliers/firm-0")
+  tab.store(:unsent, "register", backup_of(1))
+  for at, key in keys { tab.store(:unsent, key, texts[at]) }
+  used = tab.stored_keys(:unsent).sum(key => (tab.stored(:unsent, key) else "").utf16_size())
+  tab.store(:local, "filler", " ".repeat(5 * 1024 * 1024 - used - free))
+  tab.reload()
+  (tab, texts)
+}
+
+// All the unreadable text that the warning and the menu let staff download.
+fn offered(tab: BrowserTab) -> List<Text> {
+  earlier = tab.downloads().size
+  if tab.is_visible("Download what was saved") { tab.click("Download what was saved") }
+  for item in menu(tab) {
+    if item.starts_with("Download") and item.contains("unreadable") { from_menu(tab, item) }
+  }
+
+  tab.downloads()[earlier..].map(it => it.text()).sorted()
+}
+
+test "a backup is saved whenever it fits, and unreadable text goes only if it must and staff agree" {
+  set_time_limit(240s)
+  (place, room) = (Place.all[each(0..Place.all.size)], Room.all[each(0..Room.all.size)])
+  (tab, texts) = open_crowded(place, if room == :for_both { 60_000 } else { 500 })
+  backup = backup_of(if room == :for_neither { 80 } else { 10 })
+  before = saved_json(tab)
+  restore(tab, backup)
+  expect tab.is_visible(no_room) == (room == :for_backup_alone)
+  match room {
+    :for_both => {
+      expect_saved(tab, backup)
+      expect offered(tab) == texts.sorted()
+    }
+    :for_backup_alone => {
+      tab.click("Cancel")
+      expect saved_json(tab) == before and offered(tab) == texts.sorted()
+      restore(tab, backup)
+      tab.click("Discard and replace")
+      expect_saved(tab, backup)
+      expect offered(tab).is_empty()
+    }
+    :for_neither => {
+      expect tab.is_visible("This browser couldn't save that change.")
+      expect saved_json(tab) == before and offered(tab) == texts.sorted()
+    }
+  }
+}
+
+test "a change to the sample that stands in never costs the text, and is saved if there's room" {
+  set_time_limit(240s)
+  has_room = each(true, false)
+  (tab, texts) = open_crowded(:in_register_and_two_kept, if has_room { 60_000 } else { 500 })
+  tab.visit("/suppliers/volt")
+  tab.click("Edit details")
+  tab.type("Name", "Volt Sisters")
+  expect problem(tab) == if has_room { "" } else { "This browser couldn't save that change." }
+  if not has_room { tab.click("Cancel") }
+  expect saved_json(tab).contains("Volt Sisters") == has_room and offered(tab) == texts.sorted()
+}
+
+test "no text goes if it, or the register, has changed since staff were asked" {
+  set_time_limit(240s)
+  (tab, _) = open_crowded(:kept, 500)
+  (is_restoring, key) =
+    each((false, "register.unread"), (true, "register.unread"), (true, "register"))
+  if is_restoring {
+    restore(tab, backup_of(10))
+  } else {
+    from_menu(tab, "Discard the unreadable register")
+  }
+
+  changed = (tab.stored(:unsent, key) else "").replace(": d", ": D").replace("Firm 0", "Firm Z")
+  tab.store(:unsent, key, changed, is_heard: false)
+  before = (saved_json(tab), tab.stored(:unsent, "register.unread"))
+  tab.click(if is_restoring { "Discard and replace" } else { "Discard" })
+  expect tab.is_visible("That has changed since you were asked, so it wasn't deleted.")
+  expect (saved_json(tab), tab.stored(:unsent, "register.unread")) == before
+}
+
+test "nor does it go for a browser that saves nothing" {
+  tab = open_unreadable("damaged ".repeat(100))
+  tab.set_storage_full(true)
+  from_menu(tab, "Empty the register")
+  tab.click("Replace")
+  expect tab.is_visible("This browser couldn't save that change.")
+  expect offered(tab) == ["damaged ".repeat(100)]
+}
+
+test "text that turns up under an open tab is kept, whatever that tab does next" {
+  tab = fill_in(:supplier, "Our words")
+  tab.click("Save")
+  tab.store(:unsent, "register", "damaged", is_heard: each(true, false))
+  presses: List<Text> = match each(0..=2) {
+    0 => ["Undo the last change"]
+    1 => ["Edit details", "Save"]
+    else => ["Backups and more", "Empty the register", "Replace"]
+  }
+
+  for target in presses { tab.click(target) }
+  expect tab.count(css("form")) == 0 and offered(tab) == ["damaged"]
 }
