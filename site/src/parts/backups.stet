@@ -17,7 +17,9 @@ pub view RegisterMenu() {
 
   <menus.Menu class="ghost icon" aria-label="Backups and more" data-tip="Backups and more">
     view label() { <Icon name={icons.ellipsis}/> }
-    <MenuItem on.click={download(json.encode(office.book))}>"Download a backup"</MenuItem>
+    if not office.is_unreadable {
+      <MenuItem on.click={download(json.encode(office.book))}>"Download a backup"</MenuItem>
+    }
     if office.set_aside is some(text) {
       <MenuItem on.click={download(text)}>"Download the unreadable register"</MenuItem>
     }
