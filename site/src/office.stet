@@ -8,6 +8,7 @@ import ./calendar
 import ./rules/bookings
 import ./rules/register { Change, Refused, Register }
 import ./rules/sample
+import ./unreadable
 
 const storage_key = "register"
 const not_saved = "This browser couldn't save that change."
@@ -23,11 +24,6 @@ live saved = storage.slot(
   on.outside_change: forget_history(),
 )
 
-// A slot moves text that it can't read to this key, when it's about to save over that.
-live unread = storage.slot("{storage_key}.unread", Text(), from_text: as_it_is, area: :unsent)
-
-fn as_it_is(text: Str) -> Text? { text }
-
 var history = undo.History<Register>.new(max_steps: 50)
 
 pub live book = @saved.value
@@ -38,7 +34,6 @@ pub live can_undo = @history.can_undo()
 pub live can_redo = @history.can_redo()
 pub live has_save_failed = @saved.has_failed
 pub live is_unreadable = @saved.is_unreadable
-pub live set_aside = @unread.found
 
 live leaving = router.hold_before_leaving(@has_save_failed, "Leave without saving?")
 
@@ -63,6 +58,7 @@ pub fn make(change: Change, news: Str, seen: Register) {
     replace(edit newest, next)
   })
 
+  unreadable.look_again()
   @history.record(before)
   if @has_save_failed { offer_undo(not_saved, :error) } else { offer_undo(news, :info) }
 }

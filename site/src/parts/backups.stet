@@ -11,6 +11,13 @@ import ../calendar
 import ../office
 import ../rules/register { Register }
 import ../rules/sample
+import ../unreadable { Unread }
+
+// A question about losing unreadable text. Unlike `dialog.confirm`, it offers the download.
+data Question { title: Text, detail: Text, accept: Text, texts: List<Unread> }
+
+var asking: Question? = none
+var has_agreed = false
 
 pub view RegisterMenu() {
   var is_restoring = false
@@ -20,8 +27,10 @@ pub view RegisterMenu() {
     if not office.is_unreadable {
       <MenuItem on.click={download(json.encode(office.book))}>"Download a backup"</MenuItem>
     }
-    if office.set_aside is some(text) {
-      <MenuItem on.click={download(text)}>"Download the unreadable register"</MenuItem>
+    for at, one in unreadable.kept {
+      name = name_of(at, unreadable.kept)
+      <MenuItem on.click={download(one.text)}>"Download {name}"</MenuItem>
+      <MenuItem on.click={discard(one, name)}>"Discard {name}"</MenuItem>
     }
     <MenuItem on.click={@is_restoring = true}>"Restore a backup"</MenuItem>
     <MenuItem on.click={replace_with(sample.as_of(calendar.today), "the sample")}>
@@ -30,6 +39,7 @@ pub view RegisterMenu() {
     <MenuItem on.click={start_empty()}>"Empty the register"</MenuItem>
   </menus.Menu>
   if @is_restoring { <RestoreDialog on.close={@is_restoring = false}/> }
+  if @asking is some(question) { <LossDialog question={question}/> }
 }
 
 // Says so whenever what's on show isn't the office's own saved register.
@@ -91,6 +101,48 @@ view RestoreDialog(on.close) {
       <footer class="row"><button class="end" on.click={on.close()}>"Close"</button></footer>
     </div>
   </dialog.Dialog>
+}
+
+view LossDialog(question: Question) {
+  <dialog.AlertDialog aria-label={question.title} on.close={answer(false)}>
+    <div class="stack">
+      <h2>{question.title}</h2>
+      <p>{question.detail}</p>
+      <div class="row">
+        for at, one in question.texts {
+          <button on.click={download(one.text)}>"Download {name_of(at, question.texts)}"</button>
+        }
+      </div>
+      <footer class="row">
+        <button class="end" on.click={answer(false)}>"Cancel"</button>
+        <button class="danger" on.click={answer(true)}>{question.accept}</button>
+      </footer>
+    </div>
+  </dialog.AlertDialog>
+}
+
+fn answer(agrees: Bool) {
+  @has_agreed = agrees
+  @asking = none
+}
+
+fn agrees_to_lose(texts: List<Unread>, title: Text, detail: Text, accept: Text) -> Bool {
+  @asking = Question { title, detail, accept, texts }
+  await until @asking is none
+  @has_agreed
+}
+
+fn name_of(at: Int, texts: [Unread]) -> Text {
+  if texts.size == 1 { "the unreadable register" } else { "unreadable register {at + 1}" }
+}
+
+action discard(one: Unread, name: Text) {
+  skip if running
+
+  texts: List<Unread> = [one]
+  detail = "That frees its room in this browser, and can't be undone."
+  if not await agrees_to_lose(texts, "Discard {name}?", detail, "Discard") { return }
+  toasts.show(if unreadable.discard(texts) { "Discarded {name}." } else { office.has_changed })
 }
 
 fn download(text: Str) {
