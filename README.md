@@ -32,7 +32,7 @@ The last 50 changes can be undone, until you reload or another tab makes a chang
 - The page asks before it's left with a form half filled in, or with changes that the browser
   couldn't save. Cancel and Escape drop a form's entries without asking.
 - If the saved register can't be read, the sample stands in for it. Its text can be downloaded from
-  the warning, or from the menu once something has been saved over it.
+  the warning. Once something has been saved over it, the menu can download it or discard it.
 
 ## The rules
 
@@ -127,6 +127,14 @@ The last 50 changes can be undone, until you reload or another tab makes a chang
       its place on each supplier. A supplier takes its details, documents and waivers.
     - Emptying the register, restoring a backup and loading the sample take everything, so a change
       to any record stops them.
+23. **Unreadable text never goes unless staff agree.** It's kept when something is saved over it, and
+    takes up room until it's discarded from the menu. If several are kept, the menu numbers them.
+    - A restored backup, an empty register or the sample is saved whenever it would fit without that
+      text. If both won't fit, the page says so and offers the text's download, and staff may cancel.
+      Of several texts, the largest go first, and no more than have to.
+    - Any other change that would need the room of the text under the warning is refused. So is a
+      backup that wouldn't fit even without it.
+    - There's no **Download a backup** while the warning says that the register can't be read.
 
 SPEC.md leaves these open, so they're choices that the owner may want to change:
 
@@ -259,8 +267,8 @@ is saved, so an undo, a redo or a restore can bring back one that's at risk.
 
 ## The code
 
-site/src/rules has the rules, with no vars or views. office.stet, proposal.stet, notice.stet and
-calendar.stet have the state, and screens/, forms/ and parts/ have the views. The site has to be
+site/src/rules has the rules, with no vars or views. office.stet, unreadable.stet, proposal.stet,
+notice.stet and calendar.stet have the state, and screens/, forms/ and parts/ have the views. The site has to be
 served at the top of its host, with index.html for every path.
 
 It uses Stet's look, data tables, pagination, dialogs, toasts, tabs, menus, tooltips, shortcuts,

@@ -1,4 +1,5 @@
 // The office's register, which is saved in the browser. Every change goes through `make`.
+import json
 import router
 import storage
 import extra/undo
@@ -8,10 +9,10 @@ import ./calendar
 import ./rules/bookings
 import ./rules/register { Change, Refused, Register }
 import ./rules/sample
-import ./unreadable
+import ./unreadable { Unread }
 
 const storage_key = "register"
-const not_saved = "This browser couldn't save that change."
+pub const not_saved = "This browser couldn't save that change."
 pub const has_changed = "That has changed since you were asked, so it wasn't deleted."
 
 // This area outlasts a browser that crashes just after a save.
@@ -49,18 +50,57 @@ pub fn saved_text() -> Text { Storage.get(:unsent, storage_key) else "" }
 // Another tab has changed what this one would replace.
 pub data Overtaken {}
 
+// The change would only fit in place of text that can't be read, so it wasn't made.
+pub data NoRoom {}
+
+// Saves what `update` makes of the newest register, and returns that one as it was.
+fn save<E>(update: pure fn(Register) -> Register fails E) -> Register fails E | NoRoom {
+  @saved.read_again()
+  if not @is_unreadable {
+    return @saved.change(newest => {
+      next = update(newest)
+      replace(edit newest, next)
+    })
+  }
+
+  before = copy @book
+  next = update(before)
+  if not unreadable.set_aside(storage_key, growth_for(next)) { fail NoRoom {} }
+  @saved.read_again()
+  @saved.set(next)
+  before
+}
+
+// How much more of the browser's storage it takes to save `next`, if no unreadable text goes.
+fn growth_for(next: Register) -> Int {
+  replaced = if @is_unreadable { 0 } else { saved_text().utf16_size() }
+  json.encode(next).utf16_size() - replaced
+}
+
 // Makes the change, and shows `news` with a button that undoes it. `seen` is the register as it was
 // when the form or the question appeared.
 pub fn make(change: Change, news: Str, seen: Register) {
-  before = @saved.change(newest => {
+  before = save(newest => {
     if newest.has_changed_since(seen, change) { fail Overtaken {} }
-    next = newest.after(change)
-    replace(edit newest, next)
+    newest.after(change)
   })
 
-  unreadable.look_again()
   @history.record(before)
   if @has_save_failed { offer_undo(not_saved, :error) } else { offer_undo(news, :info) }
+}
+
+// The unreadable texts that would have to go for `other` to be saved.
+pub fn texts_in_the_way(other: Register) -> List<Unread> {
+  @saved.read_again()
+  unreadable.in_the_way(growth_for(other), if @is_unreadable { storage_key } else { none })
+}
+
+// Makes the change as `make` does, but discards the texts first.
+pub fn make_in_place_of(texts: [Unread], change: Change, news: Str, seen: Register) {
+  @saved.read_again()
+  if @book.has_changed_since(seen, change) or not unreadable.discard(texts) { fail Overtaken {} }
+  @saved.read_again()
+  make(change, news, @book)
 }
 
 // Asks first, since Undo doesn't outlast a reload.
@@ -77,6 +117,7 @@ pub action remove(change: Change, name: Text, detail: Text = "") {
   } catch refusal {
     match refusal {
       Refused(rule) => toasts.show(rule.message)
+      NoRoom(_) => toasts.show(not_saved, kind: :error)
       else => toasts.show(has_changed)
     }
   }
@@ -96,12 +137,16 @@ pub fn step_forward() {
 fn go_to(value: Register, news: Str) {
   offer_undo.stop()
   shown = copy @book
-  @saved.change(newest => {
+  _ = save(newest => {
     if newest != shown { fail Overtaken {} }
-    newest = value
-  }) catch _ {
+    value
+  }) catch refusal {
     forget_history()
-    toasts.show("Another tab has changed the register, so that can't be done.")
+    match refusal {
+      NoRoom(_) => toasts.show(not_saved, kind: :error)
+      Overtaken(_) => toasts.show("Another tab has changed the register, so that can't be done.")
+    }
+
     return
   }
 

@@ -28,7 +28,12 @@ fn backup_of(supplier_count: Int) -> Text {
       documents,
     }),
     bookings: List.filled_by(supplier_count * 10 / 3, at => {
-      booking("PO-{at}", "firm-{at % supplier_count}", "lab", days(18_000 + at / 10, 18_300))
+      booking(
+        "PO-{at}",
+        "firm-{at % supplier_count}",
+        "lab",
+        days(18_000 + at / supplier_count, 18_300),
+      )
     }),
     is_sample: false,
   })
@@ -141,6 +146,7 @@ fn open_crowded(place: Place, free: Int) -> (BrowserTab, List<Text>) {
   used = tab.stored_keys(:unsent).sum(key => (tab.stored(:unsent, key) else "").utf16_size())
   tab.store(:local, "filler", " ".repeat(5 * 1024 * 1024 - used - free))
   tab.reload()
+  expect tab.is_visible("Download what was saved") == (place != :kept)
   (tab, texts)
 }
 
@@ -172,15 +178,28 @@ test "a backup is saved whenever it fits, and unreadable text goes only if it mu
       tab.click("Cancel")
       expect saved_json(tab) == before and offered(tab) == texts.sorted()
       restore(tab, backup)
+      tab.click("Download the unreadable register")
+      given_up = tab.downloads().last()?.text() else panic("nothing was downloaded")
       tab.click("Discard and replace")
       expect_saved(tab, backup)
-      expect offered(tab).is_empty()
+      expect (offered(tab) + [given_up]).sorted() == texts.sorted()
     }
     :for_neither => {
       expect tab.is_visible("This browser couldn't save that change.")
       expect saved_json(tab) == before and offered(tab) == texts.sorted()
     }
   }
+}
+
+test "several texts go together if one isn't enough, and each is offered first" {
+  set_time_limit(240s)
+  (tab, texts) = open_crowded(:in_register_and_two_kept, 500)
+  restore(tab, backup_of(30))
+  for number in 1..=2 { tab.click("Download unreadable register {number}") }
+  given_up = tab.downloads().map(it => it.text())
+  tab.click("Discard and replace")
+  expect_saved(tab, backup_of(30))
+  expect (offered(tab) + given_up).sorted() == texts.sorted()
 }
 
 test "a change to the sample that stands in never costs the text, and is saved if there's room" {

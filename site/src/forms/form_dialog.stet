@@ -1,7 +1,7 @@
 // The frame of every form. A click outside it does nothing, so a slip can't lose what's typed.
 import router
 import widgets/dialog
-import ../office { Overtaken }
+import ../office { NoRoom, Overtaken }
 import ../rules/drafts { Mistake }
 import ../rules/register { Change, Outdated, Refused, Register }
 
@@ -41,6 +41,7 @@ pub fn submit(news: Str, seen: Register, read_form: fn() -> Change fails Mistake
   office.make(change, news, seen) catch refusal {
     reason = match refusal {
       Refused(rule) => return rule.message
+      NoRoom(_) => return office.not_saved
       Outdated(_) => "something that it names was deleted in another tab."
       Overtaken(_) => "another tab has changed or deleted it. Cancel to see how it stands now."
     }

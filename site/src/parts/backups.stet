@@ -8,10 +8,17 @@ import widgets/dialog
 import widgets/menus { MenuItem }
 import widgets/toasts
 import ../calendar
-import ../office
-import ../rules/register { Register }
+import ../office { NoRoom }
+import ../rules/register { Change, Register }
 import ../rules/sample
 import ../unreadable { Unread }
+
+const replaced = "Replaced the register."
+const no_room = "There's no room to keep the unreadable register"
+
+const no_room_detail =
+  "This browser can only save the new register if the text that can't be read goes. "
+    + "Download that first if you may need it, since Undo won't bring it back."
 
 // A question about losing unreadable text. Unlike `dialog.confirm`, it offers the download.
 data Question { title: Text, detail: Text, accept: Text, texts: List<Unread> }
@@ -156,14 +163,21 @@ action replace_with(other: Register, what: Text) {
 
   seen = copy office.book
   detail = "All of its suppliers, documents, requirements and bookings will go."
-  if await dialog.confirm(
-    "Replace this register with {what}?",
-    detail,
-    accept: "Replace",
-    is_destructive: true,
-  ) {
-    office.make(:replace_all(other), "Replaced the register.", seen) catch _ {
-      toasts.show(office.has_changed)
+  title = "Replace this register with {what}?"
+  if not await dialog.confirm(title, detail, accept: "Replace", is_destructive: true) { return }
+
+  change = Change.replace_all(other)
+  texts = office.texts_in_the_way(other)
+  {
+    if texts.is_empty() {
+      office.make(change, replaced, seen)
+    } else if await agrees_to_lose(texts, no_room, no_room_detail, "Discard and replace") {
+      office.make_in_place_of(texts, change, replaced, seen)
+    }
+  } catch refusal {
+    match refusal {
+      NoRoom(_) => toasts.show(office.not_saved, kind: :error)
+      else => toasts.show(office.has_changed)
     }
   }
 }
