@@ -157,7 +157,7 @@ SPEC.md leaves these open, so they're choices that the owner may want to change:
 ## What's proved
 
 These hold for every input to the functions in site/src/rules, whenever they return. They aren't
-proved never to panic, and nothing is proved of the screens.
+proved never to panic, and nothing is proved of what the screens draw.
 
 - **Verdicts** (clearance.stet, rules 1 and 3). A supplier is cleared exactly when each need of every
   job, of the work and of the site has a large enough document on each day. It's blocked exactly when
@@ -231,6 +231,10 @@ proved never to panic, and nothing is proved of the screens.
   - The gaps gathered for a firm miss no uncovered day that's left of its bookings, and come with no
     other firm's booking.
 
+One claim is about the page itself (app.stet, rule 23). The function that discards unreadable text is
+only ever given text for which the question was answered yes. That the question shows that text, and
+that nothing else loses it, are only tested.
+
 **The proofs cover what's picked for a message, and little of its text.** These are only tested:
 
 - That the text says nothing more. That includes naming no other firm's booking (rule 14) and no
@@ -260,9 +264,12 @@ is saved, so an undo, a redo or a restore can bring back one that's at risk.
 - That a stretch is as long as it can be.
 - That a change is refused only when it doesn't fit, and that what's saved reads back the same.
 - That a backup's fields are checked (rule 6). Each is tried misspelled, missing and moved.
-- The forms, including that one which is opened and saved loses nothing.
+- The forms, including that one which is opened and saved loses nothing, and that words in any field
+  are saved or refused.
 - That no form, undo or redo erases another tab's save. The browser has no lock, so one of two saves
   within a few milliseconds of each other can still be lost.
+- That a restore is saved whenever it fits (rule 23). Chromium's own storage is filled for that. Room
+  is found by a trial write, which may fall short by a few dozen characters.
 - Reading amounts, undo, backups, and the warnings about unsaved work.
 
 ## The code

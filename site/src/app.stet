@@ -1,6 +1,7 @@
 // A register that decides which suppliers may be used for which work at which site.
 import calls { CallError }
 import ./frame { Frame }
+import ./parts/backups
 import ./screens/booking_list
 import ./screens/job_check
 import ./screens/messages
@@ -8,6 +9,10 @@ import ./screens/overview
 import ./screens/requirements
 import ./screens/supplier_file
 import ./screens/supplier_list
+import ./unreadable
+
+// No unreadable text is discarded, on any screen, unless staff have agreed to lose that very text.
+claim before unreadable.discard(given_up) { backups.agrees_to_lose(texts: given_up) returned true }
 
 view NotFound(error: CallError) at else in Frame {
   <title>"Not found"</title>

@@ -133,7 +133,7 @@ fn answer(agrees: Bool) {
   @asking = none
 }
 
-fn agrees_to_lose(texts: List<Unread>, title: Text, detail: Text, accept: Text) -> Bool {
+pub fn agrees_to_lose(texts: [Unread], title: Text, detail: Text, accept: Text) -> Bool {
   @asking = Question { title, detail, accept, texts }
   await until @asking is none
   @has_agreed
