@@ -136,7 +136,8 @@ The last 50 changes can be undone, until you reload or another tab makes a chang
       backup that wouldn't fit even without it.
     - There's no **Download a backup** while the warning says that the register can't be read.
 
-SPEC.md leaves these open, so they're choices that the owner may want to change:
+SPEC.md leaves these open, so they're choices that the owner may want to change. The owner has
+settled the questions in REVIEWS.md as the page now behaves.
 
 - First and last days both count, and so do weekends.
 - Policies that overlap aren't added up, so an umbrella policy has to be entered at the combined amount.
@@ -232,7 +233,7 @@ proved never to panic, and nothing is proved of what the screens draw.
     other firm's booking.
 
 One claim is about the page itself (app.stet, rule 23). The function that discards unreadable text is
-only ever given text for which the question was answered yes. That the question shows that text, and
+only ever given text for which the question was answered yes. That the question offers that text, and
 that nothing else loses it, are only tested.
 
 **The proofs cover what's picked for a message, and little of its text.** These are only tested:
@@ -275,8 +276,8 @@ is saved, so an undo, a redo or a restore can bring back one that's at risk.
 ## The code
 
 site/src/rules has the rules, with no vars or views. office.stet, unreadable.stet, proposal.stet,
-notice.stet and calendar.stet have the state, and screens/, forms/ and parts/ have the views. The site has to be
-served at the top of its host, with index.html for every path.
+notice.stet and calendar.stet have the state, and screens/, forms/ and parts/ have the views. The
+site has to be served at the top of its host, with index.html for every path.
 
 It uses Stet's look, data tables, pagination, dialogs, toasts, tabs, menus, tooltips, shortcuts,
 MultiSelect, uploads, icons and undo. Of the parts that might fit, it leaves extra/sortable, since
