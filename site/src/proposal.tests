@@ -2,7 +2,7 @@
 // knows only which job each one's box was last ticked for.
 import random
 import test_tabs { BrowserTab, css, open_tab, role, wait }
-import url
+import ./message_helpers { draft_on_show }
 import ./rules/letters
 import ./rules/register { Register }
 import ./rules/reminders
@@ -144,7 +144,7 @@ fn expect_messages(desk: Desk) {
 
   // These are read before leaving the screen, since coming back would draw it afresh.
   (is_ticked, listed, draft) =
-    (is_box_ticked(tab), tab.texts(css("[role=tab] .name")), read_draft(tab))
+    (is_box_ticked(tab), tab.texts(css("[role=tab] .name")), draft_on_show(tab))
   included = if desk.ticked is some(ticked) and job_on_show(tab) == ticked {
     desk.ticked
   } else {
@@ -162,16 +162,6 @@ fn expect_messages(desk: Desk) {
   expect is_ticked == (included is not none)
   expect listed == due.map(it => it.supplier.name)
   expect draft == letters.write(due[0], book, today).body
-}
-
-// Returns the draft that's open, which has to be the same whether shown, copied or opened in mail.
-fn read_draft(tab: BrowserTab) -> Text {
-  tab.click("Copy")
-  body = tab.copied() else panic("nothing was copied")
-  link = tab.attribute("Open in mail", "href") else panic("the link has no address")
-  expect url.find_param(link, "body") == body.replace("\n", "\r\n")
-  expect tab.texts(css(".letter"))[0].words().list() == body.words().list()
-  body
 }
 
 fn is_box_ticked(tab: BrowserTab) -> Bool {

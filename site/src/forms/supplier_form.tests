@@ -1,4 +1,5 @@
 import test_tabs { BrowserTab, css, open_tab, role }
+import ../message_helpers { recipients }
 import ../page_helpers { board, cells, keep_sample, problem, saved_json }
 
 with test_tabs
@@ -23,9 +24,7 @@ test "a site that's typed but not picked is saved, and chased" {
   expect tab.texts(css(".year .badge")) == ["Every job", "Catering", "Harbor Lab", "Head Office"]
   tab.click("Suppliers")
   expect (cells(tab, "main", 1)[3], cells(tab, "main", 4)[3]) == ("Juniper Kitchen", "Incomplete")
-  tab.click("Messages")
-  expect tab.texts(css("[role=tab] .name"))[2] == "Juniper Kitchen"
-  expect tab.texts(css("[role=tab] .badge"))[2] == "2 items"
+  expect recipients(tab)[2] == "Juniper Kitchen (2 items)"
 }
 
 test "so is a kind of work" {

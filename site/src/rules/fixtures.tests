@@ -1,4 +1,4 @@
-// Short ways to write paperwork, for the tests of the rules.
+// Short ways for the tests to write paperwork, and to read a message.
 import ./bookings { Booking }
 import ./clearance { Job }
 import ./money { Amount }
@@ -48,4 +48,9 @@ pub fn firm_with(papers: [Paper]) -> Supplier {
   }
 
   supplier
+}
+
+// A message's items, without their dashes.
+pub fn items_in(body: Str) -> List<Text> {
+  body.lines().filter_map(line => line.strip_prefix("- ").map(rest => "{rest}"))
 }

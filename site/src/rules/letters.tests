@@ -1,4 +1,4 @@
-import ./fixtures { Few, Level, Paper, days, document, firm, firm_with, waiver }
+import ./fixtures { Few, Level, Paper, days, document, firm, firm_with, items_in, waiver }
 import ./needs { Checklist, Need, Requirement }
 import ./sample
 import ./suppliers { Document }
@@ -9,8 +9,7 @@ fn items_for(take supplier: Supplier) -> List<Text> {
   supplier.documents.push(document("workers", days(0, 999), 500_000))
   book = sample.as_of(0)
   reminder = reminders.for_one(supplier, book.checklists, [], reminders.days_ahead(0, 30), none)
-  letter = write(reminder, book, 0)
-  letter.body.lines().filter_map(line => line.strip_prefix("- ").map(rest => "{rest}"))
+  items_in(write(reminder, book, 0).body)
 }
 
 fn liability(first: Day, last: Day, amount: money.Amount = 1_000_000) -> Document {
@@ -72,7 +71,7 @@ test "a large policy that ends over a sufficient one is only chased for a job th
   expect all_items(book, Job { work: "odd-jobs", site: "office", span: days(5, 20) }).is_empty()
   expect all_items(book, Job { work: "odd-jobs", site: "lab", span: days(5, 10) }).is_empty()
 
-  chased = "- General liability: Covers $1,000,000, but $5,000,000 is needed. The lower amount applies to Jan 12 – Apr 10, 1970."
+  chased = "General liability: Covers $1,000,000, but $5,000,000 is needed. The lower amount applies to Jan 12 – Apr 10, 1970."
   expect all_items(book, Job { work: "odd-jobs", site: "lab", span: days(5, 11) }) == [chased]
 
   // Once the lab is a usual site, the smaller policy is no longer sufficient.
@@ -86,13 +85,12 @@ test "a policy that nothing asks for isn't chased if one of any amount follows i
   expect all_items(book, none).is_empty()
   book.suppliers = [firm([liability(0, 10, 5_000_000), liability(12, 99, 1)])]
   expect all_items(book, none) == [
-    "- General liability: Expires on Jan 11, 1970, and the next doesn't start until Jan 13, 1970.",
+    "General liability: Expires on Jan 11, 1970, and the next doesn't start until Jan 13, 1970.",
   ]
 }
 
 fn all_items(book: Register, job: Job?) -> List<Text> {
-  write_all(book, reminders.days_ahead(0, 30), job)
-    .flat_map(letter => letter.body.lines().filter(it => it.starts_with("- ")).map(it => "{it}"))
+  write_all(book, reminders.days_ahead(0, 30), job).flat_map(letter => items_in(letter.body))
 }
 
 test "a waiver that's been extended isn't said to end on its first end date" {
@@ -115,10 +113,9 @@ test "a policy that's too small today isn't said to be enough until the job star
   roofer = Supplier { ..firm([liability(0, 99)]), checklists: ["roofing"] }
   job = Job { work: "roofing", site: "lab", span: days(14, 25) }
   reminder = reminders.for_one(roofer, book.checklists, [], reminders.days_ahead(0, 30), job)
-  letter = write(reminder, book, 0)
-  expect letter.body.lines().filter(it => it.contains("liability")) == [
-    "- General liability: Covers $1,000,000, but $5,000,000 is needed. The lower amount applies to Jan 1 – Apr 10, 1970.",
-    "- General liability: Covers $1,000,000, but $2,000,000 is needed. The lower amount applies to Jan 1 – Apr 10, 1970.",
+  expect items_in(write(reminder, book, 0).body).filter(it => it.contains("liability")) == [
+    "General liability: Covers $1,000,000, but $5,000,000 is needed. The lower amount applies to Jan 1 – Apr 10, 1970.",
+    "General liability: Covers $1,000,000, but $2,000,000 is needed. The lower amount applies to Jan 1 – Apr 10, 1970.",
   ]
 }
 
@@ -131,8 +128,8 @@ test "a job that needs more doesn't hide the usual amount" {
   book = Register { ..sample.as_of(0), suppliers: [roofer] }
   job = Job { work: "roofing", site: "lab", span: days(160, 165) }
   expect all_items(book, job).filter(it => it.contains("liability")) == [
-    "- General liability: Covers $1,000,000, but $5,000,000 is needed. The lower amount applies to Jan 6, 1970 – Feb 5, 1971.",
-    "- General liability: Covers $1,000,000, but $2,000,000 is needed. The lower amount applies to Jan 6, 1970 – Feb 5, 1971.",
+    "General liability: Covers $1,000,000, but $5,000,000 is needed. The lower amount applies to Jan 6, 1970 – Feb 5, 1971.",
+    "General liability: Covers $1,000,000, but $2,000,000 is needed. The lower amount applies to Jan 6, 1970 – Feb 5, 1971.",
   ]
 }
 

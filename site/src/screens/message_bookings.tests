@@ -1,5 +1,6 @@
 // The lists that bookings get in a message, and the rest of their orders.
-import test_tabs { BrowserTab, css, in_row, role, wait }
+import test_tabs { BrowserTab, role, wait }
+import ../message_helpers { draft_for, recipients, tick }
 import ../page_helpers { problem }
 import ../two_firms {
   book_ash, link_number, open_at_risk, open_booked, open_on_old_jobs, open_with_both, redate_policy,
@@ -8,25 +9,9 @@ import ../two_firms {
 
 with test_tabs
 
-fn recipients(tab: BrowserTab) -> Text {
-  tab.click("Messages")
-  tab.texts(css("[role=tab] span")).join(" ")
-}
-
-fn tick(tab: BrowserTab) {
-  tab.click("Messages")
-  tab.click(role(:checkbox))
-}
-
-// The paragraphs of a message's lists, which have to be the same whether shown, copied or mailed.
+// The paragraphs between a message's greeting and its two closing ones.
 fn lists_for(tab: BrowserTab, supplier: Str) -> List<Text> {
-  tab.click("Messages")
-  tab.click(css("[role=tab] .name", text: supplier))
-  tab.click("Copy")
-  body = tab.copied() else panic("nothing was copied")
-  expect tab.texts(css(".letter"))[0].words().list() == body.words().list()
-  (_, mailed) = (tab.attribute("Open in mail", "href") else "").cut_text("&body=")
-  expect mailed?.percent_decode() == body.replace("\n", "\r\n")
+  body = draft_for(tab, supplier)
   paragraphs = body.split_text("\n\n").list()
   paragraphs[1..paragraphs.size - 2].map(it => "{it}")
 }
@@ -39,15 +24,15 @@ const too_low =
 
 test "a covered booking needs no message, even if its firm is no longer listed" {
   tab = open_booked()
-  expect recipients(tab) == ""
+  expect recipients(tab).is_empty()
   take_roofing_off_ash(tab)
-  expect recipients(tab) == ""
+  expect recipients(tab).is_empty()
 }
 
 test "a booked gap is chased with no tick, and no other firm hears of the booking" {
   tab = open_at_risk()
   expected: List<Text> = [june_opening, "{too_low} Jun 11 – Dec 31, 2027."]
-  expect recipients(tab) == "Ash 1 item" and lists_for(tab, "Ash") == expected
+  expect recipients(tab) == ["Ash (1 item)"] and lists_for(tab, "Ash") == expected
   tick(tab)
   expect lists_for(tab, "Ash") == expected
   expect lists_for(tab, "Birch") == [
@@ -71,7 +56,7 @@ test "it's still chased if it's waived, or the firm is no longer listed" {
 test "a booking's past gap is chased only once that job is ticked" {
   tab = open_on_old_jobs()
   redate_policy(tab, "$5,000,000", "03-01", "12-31")
-  expect recipients(tab) == ""
+  expect recipients(tab).is_empty()
   tick(tab)
   expect lists_for(tab, "Ash") == [
     "We've booked Ash for Roofing at Lab, Feb 22 – Feb 28, 2027 (order PO-2). For that job we need:",
@@ -89,7 +74,7 @@ test "bookings come by first day and before the ticked job, each with the routin
   redate_policy(tab, "$1,000,000", "01-01", "03-20")
   show_job(tab, "Lab", "05-03", "05-07")
   tick(tab)
-  expect link_number(tab) == "2" and recipients(tab) == "Ash 3 items Birch 1 item"
+  expect link_number(tab) == "2" and recipients(tab) == ["Ash (3 items)", "Birch (1 item)"]
   shared = "- Liability (at least $1,000,000): Expires on Mar 20, 2027. We need this even without that job."
   expect lists_for(tab, "Ash") == [
     "We've booked Ash for Roofing at Office, Mar 15 – Mar 26, 2027 (order PO-2). For that job we need:",
@@ -123,9 +108,9 @@ const rest_of_order = "Order PO-1 also includes {april_job}; {july_job}."
 
 test "a message names the rest of an order, by first day, and that isn't an item" {
   tab = open_on_long_order()
-  expect recipients(tab) == ""
+  expect recipients(tab).is_empty()
   cut_policy(tab)
-  expect recipients(tab) == "Ash 1 item" and lists_for(tab, "Ash").size == 3
+  expect recipients(tab) == ["Ash (1 item)"] and lists_for(tab, "Ash").size == 3
   expect tab.copied() == """
     Hello Ash,
 
@@ -189,7 +174,7 @@ test "each order has its paragraph once, after the last of its lists" {
   book_job(tab, "PO-2", "Lab", "06-14", "06-15")
   book_job(tab, "PO-2", "Office", "05-03", "05-07")
   cut_policy(tab)
-  expect recipients(tab) == "Ash 3 items"
+  expect recipients(tab) == ["Ash (3 items)"]
   expect lists_for(tab, "Ash") == [
     june_opening,
     june_item,
@@ -210,7 +195,7 @@ test "a ticked booking with no gap is still named, and a proposed job comes afte
   expect lists_for(tab, "Ash") == [june_opening, june_item, rest_of_order]
   show_job(tab, "Lab", "09-06", "09-10")
   tick(tab)
-  expect recipients(tab) == "Ash 2 items Birch 1 item"
+  expect recipients(tab) == ["Ash (2 items)", "Birch (1 item)"]
   expect lists_for(tab, "Ash") == [
     june_opening,
     june_item,
@@ -225,7 +210,7 @@ test "a finished booking that has a list because it's ticked is followed by the 
   book_job(tab, "PO-1", "Lab", "02-22", "02-28")
   book_job(tab, "PO-1", "Office", "04-05", "04-09")
   redate_policy(tab, "$5,000,000", "03-01", "12-31")
-  expect recipients(tab) == ""
+  expect recipients(tab).is_empty()
   show_job(tab, "Lab", "02-22", "02-28")
   tick(tab)
   expect lists_for(tab, "Ash") == [
@@ -248,7 +233,7 @@ test "a firm isn't told of another firm's part of the order" {
   tab.click("Book Birch")
   tab.type("Order number", "PO-1")
   expect problem(tab) == ""
-  expect recipients(tab) == "Ash 1 item" and lists_for(tab, "Ash") == [june_opening, june_item]
+  expect recipients(tab) == ["Ash (1 item)"] and lists_for(tab, "Ash") == [june_opening, june_item]
   book_job(tab, "PO-1", "Office", "04-05", "04-09")
   expect lists_for(tab, "Ash") == [june_opening, june_item, "Order PO-1 also includes {april_job}."]
 }

@@ -1,32 +1,19 @@
 // The sentences of an item, as staff would send them.
-import test_tabs { BrowserTab, css, role }
+import test_tabs { BrowserTab }
+import ../message_helpers { draft_on_show, tick }
 import ../one_firm { open_with_ash, policy, waived }
 import ../page_helpers { gaps_of }
+import ../rules/fixtures { items_in }
 
 with test_tabs
 
 data Lists { for_job: List<Text> = [], routine: List<Text> = [] }
 
-// Ash's items, which have to be the same whether they're shown, copied or opened in mail.
+// Ash's items, under the ticked job and in the routine list.
 fn lists(tab: BrowserTab) -> Lists {
-  tab.click("Messages")
-  tab.click("Copy")
-  body = tab.copied() else panic("nothing was copied")
-  expect tab.texts(css(".letter"))[0].words().list() == body.words().list()
-  (_, mailed) = (tab.attribute("Open in mail", "href") else "").cut_text("&body=")
-  expect mailed?.percent_decode() == body.replace("\n", "\r\n")
-
+  body = draft_on_show(tab)
   (for_job, routine) = body.cut_text("To keep Ash up to date")
   Lists { for_job: items_in(for_job), routine: items_in(routine else "") }
-}
-
-fn items_in(text: Str) -> List<Text> {
-  text.lines().filter_map(line => line.strip_prefix("- ").map(rest => "{rest}"))
-}
-
-fn tick(tab: BrowserTab) {
-  tab.click("Messages")
-  tab.click(role(:checkbox))
 }
 
 test "a shortfall ends where the renewal that's on file starts" {

@@ -1,33 +1,26 @@
 import test_tabs { BrowserTab, css, open_tab, role, wait }
+import ../message_helpers { draft_for, items_for, recipients, tick }
 import ../page_helpers { keep_sample, open_sample_unbooked }
 
 with test_tabs
 
-fn recipients(tab: BrowserTab) -> Text { tab.texts(css("[role=tab] .name")).join(", ") }
-
-fn item_counts(tab: BrowserTab) -> List<Text> { tab.texts(css("[role=tab] .badge")) }
-
-fn draft_for(tab: BrowserTab, supplier: Str) -> Text {
-  tab.click(css("[role=tab] .name", text: supplier))
-  tab.click("Copy")
-  tab.copied() else panic("nothing was copied")
-}
-
-fn items_for(tab: BrowserTab, supplier: Str) -> List<Text> {
-  draft_for(tab, supplier).lines().filter_map(it => it.strip_prefix("- ").map(rest => "{rest}"))
-}
+// The sample's messages after the first, to which the job that the page opens with adds nothing.
+const after_copper: List<Text> = [
+  "Ironwood Contractors (1 item)",
+  "Saffron Table (2 items)",
+  "Volt Brothers (1 item)",
+]
 
 fn open_ticked() -> BrowserTab {
   tab = open_tab("/messages")
-  tab.click(role(:checkbox))
+  tick(tab)
   tab
 }
 
 // The box is unticked, and the sample's drafts have only what's routinely owed.
 fn expect_no_job(tab: BrowserTab) {
   expect not tab.is_checked(role(:checkbox))
-  expect recipients(tab) == "Copper & Slate, Ironwood Contractors, Saffron Table, Volt Brothers"
-  expect item_counts(tab) == ["1 item", "1 item", "2 items", "1 item"]
+  expect recipients(tab) == ["Copper & Slate (1 item)"] + after_copper
   for supplier in tab.texts(css("[role=tab] .name")) {
     expect not draft_for(tab, supplier).contains("We're considering")
   }
@@ -40,7 +33,7 @@ fn expect_no_job(tab: BrowserTab) {
 // The box is ticked for the job that the page opens with.
 fn expect_first_job(tab: BrowserTab, title: Str = "Roofing at Harbor Lab") {
   expect tab.is_checked(role(:checkbox))
-  expect item_counts(tab) == ["2 items", "1 item", "2 items", "1 item"]
+  expect recipients(tab) == ["Copper & Slate (2 items)"] + after_copper
   draft = draft_for(tab, "Copper & Slate")
   expect draft.contains("We're considering Copper & Slate for {title}, Mar 15 – Mar 26, 2027.")
   expect draft.contains("$5,000,000 is needed")
@@ -48,23 +41,21 @@ fn expect_first_job(tab: BrowserTab, title: Str = "Roofing at Harbor Lab") {
 
 test "each supplier that owes something has one message, and a renewed policy isn't chased" {
   tab = open_ticked()
-  expect recipients(tab) == "Copper & Slate, Ironwood Contractors, Saffron Table, Volt Brothers"
-  expect item_counts(tab) == ["2 items", "1 item", "2 items", "1 item"]
+  expect recipients(tab) == ["Copper & Slate (2 items)"] + after_copper
   tab.type("Expiring within", "60 days")
   tab.reload()
-  expect recipients(tab)
-    == "Copper & Slate, Ironwood Contractors, Northgate Exteriors, Saffron Table, Volt Brothers"
+  expect recipients(tab) == [
+    "Copper & Slate (2 items)", "Ironwood Contractors (1 item)", "Northgate Exteriors (1 item)",
+    "Saffron Table (2 items)", "Volt Brothers (1 item)",
+  ]
 }
 
 test "a message has the job's gaps and then the routine ones, with nothing said twice" {
   tab = open_sample_unbooked()
   tab.type("Kind of work", "Catering")
   tab.type("Site", "Maple Street School")
-  tab.click("Messages")
-  tab.click(role(:checkbox))
-  tab.click(css("[role=tab] .name", text: "Saffron Table"))
-  tab.click("Copy")
-  expect tab.copied() == """
+  tick(tab)
+  expect draft_for(tab, "Saffron Table") == """
     Hello Leila Haddad,
 
     We're considering Saffron Table for Catering at Maple Street School, Mar 15 – Mar 26, 2027. For that job we need:
@@ -124,7 +115,7 @@ test "a job at another site needs a tick of its own" {
   tab.type("Site", "Maple Street School")
   tab.click("Messages")
   expect_no_job(tab)
-  tab.click(role(:checkbox))
+  tick(tab)
   expect draft_for(tab, "Northgate Exteriors").contains("for Roofing at Maple Street School")
   expect items_for(tab, "Northgate Exteriors") == ["Background check: Nothing is on file."]
 }
@@ -213,7 +204,7 @@ test "drafts that are left open overnight move on to the new day" {
   wait(24h)
   expect items_for(tab, "Copper & Slate")[0].contains("Expired on Mar 17, 2027")
   wait(24h)
-  expect not recipients(tab).contains("Northgate")
+  expect not recipients(tab).any(it => it.contains("Northgate"))
   wait(24h)
   expect items_for(tab, "Northgate Exteriors") == ["Roofing license: Expires on Apr 19, 2027."]
 }

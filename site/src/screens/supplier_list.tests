@@ -1,4 +1,5 @@
 import test_tabs { css, open_tab, role, wait }
+import ../message_helpers { recipients, tick }
 import ../page_helpers { board, cells, keep_sample, problem }
 
 with test_tabs
@@ -37,9 +38,9 @@ test "a new supplier is blocked, and has a message even with no address" {
   tab.click("Messages")
   expect tab.is_visible("No email address is on file")
     and tab.has_text(css(".letter"), "Hello Apex,")
-  expect tab.texts(css("[role=tab] .badge"))[0] == "3 items"
-  tab.click(role(:checkbox))
-  expect tab.texts(css("[role=tab] .badge"))[0] == "5 items"
+  expect recipients(tab)[0] == "Apex (3 items)"
+  tick(tab)
+  expect recipients(tab)[0] == "Apex (5 items)"
 }
 
 test "a usual site adds its needs to a supplier's year" {
