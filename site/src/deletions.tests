@@ -1,7 +1,8 @@
 // A deletion's question stays open while another tab changes the register.
 import test_tabs { BrowserTab, open_tab, role }
 import ./page_helpers {
-  Form, drop_backup, enter_dates, fill_in, from_menu, keep_sample, saved_json,
+  Form, confirm_deletion, drop_backup, enter_dates, fill_in, from_menu, keep_sample, saved_json,
+  store_register,
 }
 
 with test_tabs
@@ -35,7 +36,7 @@ test "paperwork doesn't take a document that its question didn't count" {
   other.click("Edit details")
   other.type("Contact person", "Kim Lee")
   other.click("Save")
-  tab.click(role(:button, "Delete"))
+  confirm_deletion(tab)
   expect not saved_json(tab).contains("Auto") and saved_json(tab).contains("Kim Lee")
 }
 
@@ -75,15 +76,14 @@ test "whatever the question is about, it's refused just if that has changed, hea
   // No form's record, nor anything that goes with one, has to do with Juniper's contact.
   tab = open_tab(form.address)
   is_heard = each(true, false)
-  delete = if form == :supplier { "Delete supplier" } else { "Delete {form.record}" }
-  tab.click(delete)
-  tab.store(:unsent, "register", changed, is_heard: is_heard)
+  tab.click(form.delete_button())
+  store_register(tab, changed, is_heard: is_heard)
   expect_refusal(tab)
 
-  tab.store(:unsent, "register", original)
-  tab.click(delete)
-  tab.store(:unsent, "register", original.replace("Ben Carter", "Kim Lee"), is_heard: is_heard)
-  tab.click(role(:button, "Delete"))
+  store_register(tab, original)
+  tab.click(form.delete_button())
+  store_register(tab, original.replace("Ben Carter", "Kim Lee"), is_heard: is_heard)
+  confirm_deletion(tab)
   expect saved_json(tab).size < original.size - 20 and saved_json(tab).contains("Kim Lee")
 }
 
@@ -97,6 +97,6 @@ test "the whole register isn't replaced if any of it has changed" {
     else => drop_backup(tab, original)
   }
 
-  tab.store(:unsent, "register", original.replace("Ben Carter", "Kim Lee"))
+  store_register(tab, original.replace("Ben Carter", "Kim Lee"))
   expect_refusal(tab, "Replace")
 }

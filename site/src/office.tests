@@ -1,5 +1,7 @@
 import test_tabs { BrowserTab, css, open_tab, role }
-import ./page_helpers { Form, board, fill_in, keep_sample, problem, saved_json }
+import ./page_helpers {
+  Form, board, delete, fill_in, keep_sample, problem, saved_json, store_register,
+}
 
 with test_tabs
 
@@ -51,8 +53,7 @@ test "renaming a site doesn't drop a need that another tab gave it meanwhile" {
 test "a form that was left open doesn't bring back a waiver that's been withdrawn" {
   (one, other) = (open_tab("/suppliers/ironwood"), open_tab("/suppliers/ironwood"))
   one.click("Edit the waiver of Hazmat training to Apr 10, 2027")
-  other.click("Delete the waiver of Hazmat training to Apr 10, 2027")
-  other.click(role(:button, "Delete"))
+  delete(other, "Delete the waiver of Hazmat training to Apr 10, 2027")
   one.click("Save")
   other.click("Job check")
   expect board(other)[2] == "Copper & Slate, Ironwood Contractors"
@@ -74,8 +75,7 @@ test "of any two forms that are open at once, the later save keeps the earlier o
 test "no form brings back a record that another tab has deleted" {
   form = Form.all[each(0..Form.all.size)]
   (one, other) = (fill_in(form, "Late words"), open_tab(form.address))
-  other.click(if form == :supplier { "Delete supplier" } else { "Delete {form.record}" })
-  other.click(role(:button, "Delete"))
+  delete(other, form.delete_button())
   theirs = saved_json(other)
 
   // A supplier's form goes with its file.
@@ -86,7 +86,7 @@ test "no form brings back a record that another tab has deleted" {
 test "Undo doesn't erase what another tab saved while this one was asleep" {
   tab = fill_in(:supplier, "Our words")
   tab.click("Save")
-  tab.store(:unsent, "register", saved_json(tab).replace("Juniper", "Their"), is_heard: false)
+  store_register(tab, saved_json(tab).replace("Juniper", "Their"), is_heard: false)
   tab.click("Undo the last change")
   expect saved_json(tab).contains("Their Kitchen")
 }
@@ -105,7 +105,7 @@ test "nothing that a tab does erases another's save, whether or not it heard of 
   tab.set_storage_full(false)
 
   theirs = saved_json(tab).replace("Juniper", "Their")
-  tab.store(:unsent, "register", theirs, is_heard: hearing != :asleep)
+  store_register(tab, theirs, is_heard: hearing != :asleep)
   match act {
     :undo => tab.press("ctrl+z")
     :undo_by_toast => if hearing != :awake { tab.click("Undo") }
@@ -114,10 +114,7 @@ test "nothing that a tab does erases another's save, whether or not it heard of 
       tab.click("Edit details")
       tab.click("Save")
     }
-    :delete => {
-      tab.click("Delete supplier")
-      tab.click(role(:button, "Delete"))
-    }
+    :delete => delete(tab, "Delete supplier")
   }
 
   expect saved_json(tab).contains("Their Kitchen")
@@ -126,7 +123,7 @@ test "nothing that a tab does erases another's save, whether or not it heard of 
 test "a tab that's refused because it was asleep catches up" {
   tab = fill_in(:supplier, "Our words")
   tab.click("Save")
-  tab.store(:unsent, "register", saved_json(tab).replace("Our", "Their"), is_heard: false)
+  store_register(tab, saved_json(tab).replace("Our", "Their"), is_heard: false)
   if each(true, false) {
     tab.click("Undo the last change")
     expect tab.is_visible("Another tab has changed the register, so that can't be done.")

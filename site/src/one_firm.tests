@@ -1,8 +1,9 @@
 // A register with one supplier, Ash, and one sort of paperwork. Every job needs $1M of liability,
 // and the Lab needs $5M. Days are written as "03-15", and are in 2027.
 import json
-import test_tabs { BrowserTab, open_tab }
+import test_tabs { BrowserTab }
 import time { Date }
+import ./page_helpers { open_with_saved }
 import ./rules/fixtures { document, waiver }
 import ./rules/money { Amount }
 import ./rules/needs { Checklist, Need, Requirement }
@@ -33,10 +34,7 @@ pub fn open_with(firms: [Supplier]) -> BrowserTab {
     suppliers: firms,
   }
 
-  tab = open_tab("/")
-  tab.store(:unsent, "register", json.encode(book))
-  tab.reload()
-  tab
+  open_with_saved(json.encode(book))
 }
 
 pub fn policy(amount: Amount, first: Str, last: Str) -> Document {

@@ -1,7 +1,7 @@
-// Ways to read the page back. In a test today is March 1, 2027, so the job that's first proposed
-// runs from March 15 to 26.
+// Ways to use the page and read it back. In a test today is March 1, 2027, so the job that's first
+// proposed runs from March 15 to 26.
 import json
-import test_tabs { BrowserTab, css, open_tab }
+import test_tabs { BrowserTab, css, open_tab, role }
 import time
 import ./rules/register { Register }
 import ./rules/sample
@@ -15,10 +15,23 @@ pub fn keep_sample() {
 
 pub fn open_sample_unbooked() -> BrowserTab {
   today = time.date(Clock.now()).day_number()
-  tab = open_tab("/")
-  tab.store(:unsent, "register", json.encode(Register { ..sample.as_of(today), bookings: [] }))
+  open_with_saved(json.encode(Register { ..sample.as_of(today), bookings: [] }))
+}
+
+pub fn open_with_saved(text: Str, address: Str = "/") -> BrowserTab {
+  tab = open_tab(address)
+  store_register(tab, text)
   tab.reload()
   tab
+}
+
+// Saves the text as another tab would. A tab that's asleep doesn't hear of that.
+pub fn store_register(tab: BrowserTab, text: Str, is_heard: Bool = true) {
+  tab.store(:unsent, "register", text, is_heard: is_heard)
+}
+
+pub fn saved_json(tab: BrowserTab) -> Text {
+  tab.stored(:unsent, "register") else panic("the register isn't saved")
 }
 
 // The names under Cleared, Waived and Blocked.
@@ -70,6 +83,10 @@ pub table Form | address: Str          | record: Str                            
   booking      | "/bookings"           | "the booking of Saffron Table for Catering at Head Office, Mar 29 – Apr 1, 2027" | "Order number"
 }
 
+pub fn Form.delete_button(self) -> Text {
+  if self == :supplier { "Delete supplier" } else { "Delete {@record}" }
+}
+
 // Opens the form in a new tab, and types in it without saving.
 pub fn fill_in(form: Form, text: Str) -> BrowserTab {
   tab = open_tab(form.address)
@@ -78,17 +95,32 @@ pub fn fill_in(form: Form, text: Str) -> BrowserTab {
   tab
 }
 
-pub fn saved_json(tab: BrowserTab) -> Text {
-  tab.stored(:unsent, "register") else panic("the register isn't saved")
+// Presses a record's Delete button, and agrees to the question.
+pub fn delete(tab: BrowserTab, button: Str) {
+  tab.click(button)
+  confirm_deletion(tab)
 }
+
+pub fn confirm_deletion(tab: BrowserTab) { tab.click(role(:button, "Delete")) }
 
 pub fn from_menu(tab: BrowserTab, item: Str) {
   tab.click("Backups and more")
   tab.click(item)
 }
 
+// Chooses an item that replaces the register, and agrees to the question.
+pub fn replace_from_menu(tab: BrowserTab, item: Str) {
+  from_menu(tab, item)
+  tab.click("Replace")
+}
+
 pub fn drop_backup(tab: BrowserTab, contents: [u8]) {
   from_menu(tab, "Restore a backup")
   tab.add_file("backup.json", "application/json", contents)
   tab.drop_files(css(".drop-zone"), ["backup.json"])
+}
+
+pub fn restore(tab: BrowserTab, backup: [u8]) {
+  drop_backup(tab, backup)
+  tab.click("Replace")
 }

@@ -3,6 +3,7 @@
 import random
 import test_tabs { BrowserTab, css, open_tab, role, wait }
 import ./message_helpers { draft_on_show }
+import ./page_helpers { delete, replace_from_menu, saved_json }
 import ./rules/letters
 import ./rules/register { Register }
 import ./rules/reminders
@@ -113,15 +114,10 @@ fn take_step(edit desk: Desk, step: Step) {
     }
     :delete(id) => if name_of(tab, id) is some(name) {
       tab.click("Requirements")
-      tab.click("Delete {name}")
-      tab.click(role(:button, "Delete"))
+      delete(tab, "Delete {name}")
     }
     :undo => tab.press("ctrl+z")
-    :load_sample => {
-      tab.click("Backups and more")
-      tab.click("Load the sample")
-      tab.click("Replace")
-    }
+    :load_sample => replace_from_menu(tab, "Load the sample")
     :reload | :reload_tomorrow => {
       was_ticked = is_box_ticked(tab)
       if step == :reload_tomorrow { wait(24h) }
@@ -192,5 +188,5 @@ fn name_of(tab: BrowserTab, id: Str) -> Text? {
 }
 
 fn saved_register(tab: BrowserTab) -> Register {
-  Register.parse(tab.stored(:unsent, "register") else "") else panic("the register isn't saved")
+  Register.parse(saved_json(tab)) else panic("the register can't be read")
 }

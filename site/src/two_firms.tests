@@ -1,6 +1,6 @@
 // The register of one_firm.tests, with Birch beside Ash. Both do roofing, usually at the Office,
 // and have $1M for the whole year.
-import test_tabs { BrowserTab, css, role }
+import test_tabs { BrowserTab, css }
 import ./one_firm { open_with, policy }
 import ./page_helpers { enter_dates, problem }
 import ./rules/suppliers { Document, Supplier }
@@ -104,9 +104,4 @@ pub fn take_roofing_off_ash(tab: BrowserTab) {
   tab.click("Edit details")
   tab.press_in("Work that it does", "backspace")
   expect problem(tab) == ""
-}
-
-pub fn delete(tab: BrowserTab, button: Str) {
-  tab.click(button)
-  tab.click(role(:button, "Delete"))
 }

@@ -1,7 +1,10 @@
 // Recovering from a register that can't be read. Storage that's nearly full is Chromium's own.
 import json
 import test_tabs { BrowserTab, css, open_tab, role }
-import ./page_helpers { drop_backup, fill_in, from_menu, problem, saved_json }
+import ./page_helpers {
+  fill_in, from_menu, open_with_saved, problem, replace_from_menu, restore, saved_json,
+  store_register,
+}
 import ./rules/fixtures { booking, days, document }
 import ./rules/register { Register }
 import ./rules/sample
@@ -45,16 +48,9 @@ fn damaged(backup: Str) -> Text {
 }
 
 fn open_unreadable(text: Str) -> BrowserTab {
-  tab = open_tab("/requirements")
-  tab.store(:unsent, "register", text)
-  tab.reload()
+  tab = open_with_saved(text, "/requirements")
   expect tab.has_text(role(:alert), warning)
   tab
-}
-
-fn restore(tab: BrowserTab, backup: Str) {
-  drop_backup(tab, backup)
-  tab.click("Replace")
 }
 
 fn menu(tab: BrowserTab) -> List<Text> {
@@ -92,8 +88,7 @@ test "it can be emptied too, and then there's room for its text" {
   set_time_limit(240s)
   text = damaged(backup_of(600))
   tab = open_unreadable(text)
-  from_menu(tab, "Empty the register")
-  tab.click("Replace")
+  replace_from_menu(tab, "Empty the register")
   expect_saved(tab, json.encode(Register.empty()))
   from_menu(tab, "Download the unreadable register")
   expect tab.downloads()[0].text() == text
@@ -121,8 +116,7 @@ test "the text of one of 2 MB is kept until it's discarded, which gives its room
 test "the sample that stands in isn't offered as a backup" {
   tab = open_unreadable("damaged")
   expect menu(tab) == ["Restore a backup", "Load the sample", "Empty the register"]
-  from_menu(tab, "Empty the register")
-  tab.click("Replace")
+  replace_from_menu(tab, "Empty the register")
   expect menu(tab).has("Download a backup")
 }
 
@@ -141,7 +135,7 @@ fn open_crowded(place: Place, free: Int) -> (BrowserTab, List<Text>) {
 
   texts = keys.map(key => "{key}: {"d\u{e9}g\u{e2}t \u{1f4a5}".repeat(12_500)}")
   tab = open_tab("/suppliers/firm-0")
-  tab.store(:unsent, "register", backup_of(1))
+  store_register(tab, backup_of(1))
   for at, key in keys { tab.store(:unsent, key, texts[at]) }
   used = tab.stored_keys(:unsent).sum(key => (tab.stored(:unsent, key) else "").utf16_size())
   tab.store(:local, "filler", " ".repeat(5 * 1024 * 1024 - used - free))
@@ -236,8 +230,7 @@ test "no text goes if it, or the register, has changed since staff were asked" {
 test "nor does it go for a browser that saves nothing" {
   tab = open_unreadable("damaged ".repeat(100))
   tab.set_storage_full(true)
-  from_menu(tab, "Empty the register")
-  tab.click("Replace")
+  replace_from_menu(tab, "Empty the register")
   expect tab.is_visible("This browser couldn't save that change.")
   expect offered(tab) == ["damaged ".repeat(100)]
 }
@@ -245,7 +238,7 @@ test "nor does it go for a browser that saves nothing" {
 test "text that turns up under an open tab is kept, whatever that tab does next" {
   tab = fill_in(:supplier, "Our words")
   tab.click("Save")
-  tab.store(:unsent, "register", "damaged", is_heard: each(true, false))
+  store_register(tab, "damaged", is_heard: each(true, false))
   presses: List<Text> = match each(0..=2) {
     0 => ["Undo the last change"]
     1 => ["Edit details", "Save"]

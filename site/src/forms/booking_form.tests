@@ -1,8 +1,6 @@
-import test_tabs { BrowserTab, css, in_row, open_tab, role }
-import ../page_helpers { board, problem, saved_json }
-import ../two_firms {
-  book_ash, delete, open_booked, open_on_june_job, redate_policy, show_ash, show_job,
-}
+import test_tabs { BrowserTab, css, in_row, open_tab }
+import ../page_helpers { board, confirm_deletion, delete, problem, saved_json, store_register }
+import ../two_firms { book_ash, open_booked, open_on_june_job, redate_policy, show_ash, show_job }
 
 with test_tabs
 
@@ -54,12 +52,7 @@ test "a booking is refused if another tab has deleted the policy, whether or not
   if each(true, false) {
     delete(open_tab("/suppliers/ash"), in_row("$5,000,000", css("[data-tip=Delete]")))
   } else {
-    tab.store(
-      :unsent,
-      "register",
-      saved_json(tab).replace(`"amount":5`, `"amount":4`),
-      is_heard: false,
-    )
+    store_register(tab, saved_json(tab).replace(`"amount":5`, `"amount":4`), is_heard: false)
   }
 
   theirs = saved_json(tab)
@@ -110,7 +103,7 @@ test "nor is a site deleted if another tab books it while this one is asking" {
   (other, tab) = (open_on_june_job(), open_tab("/requirements"))
   tab.click("Delete Lab")
   book_ash(other, "PO-1")
-  tab.click(role(:button, "Delete"))
+  confirm_deletion(tab)
   expect tab.is_visible("Lab has bookings. Delete those first.")
   expect offer(other, "Ash") == "Booked: PO-1"
 }

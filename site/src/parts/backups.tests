@@ -1,7 +1,10 @@
 import json
 import test_tabs { BrowserTab, css, open_tab, role, wait }
 import ../one_firm { open_with_ash, policy }
-import ../page_helpers { board, drop_backup, enter_dates, fill_in, from_menu, saved_json }
+import ../page_helpers {
+  board, drop_backup, enter_dates, fill_in, from_menu, open_with_saved, replace_from_menu, restore,
+  saved_json, store_register,
+}
 
 with test_tabs
 
@@ -11,8 +14,7 @@ test "a backup brings back a register that was emptied, and a cut one is refused
   from_menu(tab, "Download a backup")
   backup = tab.downloads()[0]
   expect backup.name == "supplier-register-2027-03-01.json"
-  from_menu(tab, "Empty the register")
-  tab.click("Replace")
+  replace_from_menu(tab, "Empty the register")
 
   drop_backup(tab, backup.body[..900])
   expect tab.is_visible("That isn't a backup, or it's damaged. Nothing was changed.")
@@ -52,15 +54,14 @@ test "a backup that's been repaired by hand restores, whatever its spacing and o
       `"id":"lab","scope":"site","name":"Lab",` + lab_needs,
       `"needs":[{"minimum":1000000,"requirement":"liability"}],"name":"Lab","scope":"site","id":"lab"`,
     )
-  drop_backup(tab, json.pretty(repaired))
-  tab.click("Replace")
+  restore(tab, json.pretty(repaired))
   expect board(tab) == ["Ash", "", ""]
 }
 
 test "a saved register with a misspelled field is unreadable" {
   tab = open_with_ash([policy(1_000_000, "01-01", "12-31")])
   damaged = saved_json(tab).replace(`"minimum":5000000`, `"minimun":5000000`)
-  tab.store(:unsent, "register", damaged)
+  store_register(tab, damaged)
   tab.reload()
   expect tab.has_text(role(:alert), "The saved register can't be read, so this is the sample.")
   tab.click("Download what was saved")
@@ -108,17 +109,13 @@ test "the sample can be kept" {
 }
 
 test "saved text that can't be read is reported, and can be rescued" {
-  tab = open_tab("/")
-  tab.store(:unsent, "register", "damaged")
-  tab.reload()
+  tab = open_with_saved("damaged")
   tab.click("Download what was saved")
   expect tab.downloads()[0].text() == "damaged"
 }
 
 test "it can still be rescued after a change to the sample that stands in for it" {
-  tab = open_tab("/suppliers/volt")
-  tab.store(:unsent, "register", "damaged")
-  tab.reload()
+  tab = open_with_saved("damaged", "/suppliers/volt")
   tab.click("Edit details")
   tab.type("Name", "Volt Sisters")
   tab.click("Save")
@@ -133,7 +130,7 @@ test "whatever is saved over an unreadable register, each tab can still download
   other.press("escape")
 
   damaged = `{"requirements":[{"id":"liability","name":"General lia`
-  tab.store(:unsent, "register", damaged)
+  store_register(tab, damaged)
   tab.reload()
   presses: List<Text> = match each(0..=2) {
     0 => ["Delete supplier", role(:button, "Delete"), "Undo"]
@@ -206,8 +203,7 @@ test "a backup with names that look the same, or an order number that looks blan
   tab = open_tab("/")
   tab.click("Keep this one")
   backup = saved_json(tab).replace("Head Office", "Harbor\u{a0}Lab").replace("PO-1041", "\u{200b}")
-  drop_backup(tab, backup)
-  tab.click("Replace")
+  restore(tab, backup)
   tab.reload()
   expect saved_json(tab) == backup and tab.count(role(:alert)) == 0
   expect board(tab)

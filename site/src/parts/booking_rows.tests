@@ -1,7 +1,7 @@
 import test_tabs { BrowserTab, css, in_row }
-import ../page_helpers { cells, enter_dates, gaps_of, problem }
+import ../page_helpers { cells, delete, enter_dates, gaps_of, problem }
 import ../two_firms {
-  delete, groups, link_number, open_at_risk, open_booked, open_on_old_jobs, show_ash, show_bookings,
+  groups, link_number, open_at_risk, open_booked, open_on_old_jobs, show_ash, show_bookings,
   take_roofing_off_ash,
 }
 

@@ -1,14 +1,14 @@
 import json
-import test_tabs { in_row, BrowserTab, css, open_tab, role, wait }
+import test_tabs { in_row, BrowserTab, css, open_tab, wait }
 import ../page_helpers {
-  bar, cells, drop_backup, enter_dates, from_menu, gaps_of, problem, saved_json,
+  bar, cells, delete, drop_backup, enter_dates, from_menu, gaps_of, restore, store_register,
 }
 import ../rules/fixtures { booking, days }
 import ../rules/register { Register }
 import ../rules/sample
 import ../two_firms {
-  delete, book_ash, groups, link_number, open_at_risk, open_booked, open_on_june_job,
-  open_on_old_jobs, redate_policy, waive_june_gap,
+  book_ash, groups, link_number, open_at_risk, open_booked, open_on_june_job, open_on_old_jobs,
+  redate_policy, waive_june_gap,
 }
 
 with test_tabs
@@ -98,8 +98,7 @@ test "an older backup restores with no bookings, and a new one brings them back"
   tab = open_at_risk()
   from_menu(tab, "Download a backup")
   backup = tab.downloads()[0].text()
-  drop_backup(tab, backup.cut_text(`"bookings"`).0 + `"is_sample":false}`)
-  tab.click("Replace")
+  restore(tab, backup.cut_text(`"bookings"`).0 + `"is_sample":false}`)
   expect groups(tab).is_empty() and link_number(tab) == ""
   for wrong in [`"site":"gone"`, `"site":"roofing"`, `"sight":"lab"`] {
     drop_backup(tab, backup.replace(`"site":"lab"`, wrong))
@@ -107,8 +106,7 @@ test "an older backup restores with no bookings, and a new one brings them back"
     tab.click("Close")
   }
 
-  drop_backup(tab, backup)
-  tab.click("Replace")
+  restore(tab, backup)
   expect groups(tab) == ["At risk: PO-1"] and link_number(tab) == "1"
 }
 
@@ -120,7 +118,7 @@ test "finished bookings come in pages, but all that are at risk are shown" {
   })
 
   tab = open_tab("/bookings")
-  tab.store(:unsent, "register", json.encode(Register { ..sample.as_of(0), bookings: made }))
+  store_register(tab, json.encode(Register { ..sample.as_of(0), bookings: made }))
   expect tab.texts(css(".count")) == ["31", "0", "0", "31"] and tab.count(css("article")) == 61
   tab.click(css(".pages button", text: "2"))
   expect groups(tab)[1] == "Finished: 0"
@@ -152,7 +150,7 @@ test "so are dates in two years, in the narrowest cards" {
   set_time_limit(120s)
   made = booking("1", "summit", "school", days(21_180, 21_205))
   tab = open_tab("/bookings")
-  tab.store(:unsent, "register", json.encode(Register { ..sample.as_of(0), bookings: [made] }))
+  store_register(tab, json.encode(Register { ..sample.as_of(0), bookings: [made] }))
   for width in [1000, 320] {
     tab.resize(width, 800)
     expect_dates_together(tab, "At risk", "Dec 28, 2027 – Jan 22, 2028")

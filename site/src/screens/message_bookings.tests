@@ -1,10 +1,10 @@
 // The lists that bookings get in a message, and the rest of their orders.
 import test_tabs { BrowserTab, role, wait }
 import ../message_helpers { draft_for, recipients, tick }
-import ../page_helpers { problem }
+import ../page_helpers { delete, problem }
 import ../two_firms {
   book_ash, link_number, open_at_risk, open_booked, open_on_old_jobs, open_with_both, redate_policy,
-  show_job, delete, open_on_june_job, show_bookings, take_roofing_off_ash, waive_june_gap,
+  show_job, open_on_june_job, show_bookings, take_roofing_off_ash, waive_june_gap,
 }
 
 with test_tabs

@@ -1,6 +1,6 @@
 import test_tabs { BrowserTab, css, open_tab, role, wait }
 import ../message_helpers { draft_for, items_for, recipients, tick }
-import ../page_helpers { keep_sample, open_sample_unbooked }
+import ../page_helpers { delete, keep_sample, open_sample_unbooked }
 
 with test_tabs
 
@@ -144,8 +144,7 @@ test "looking at a square of the overview doesn't put its job in the messages" {
 test "the site that stands in for a deleted one isn't ticked" {
   tab = open_ticked()
   tab.click("Requirements")
-  tab.click("Delete Harbor Lab")
-  tab.click(role(:button, "Delete"))
+  delete(tab, "Delete Harbor Lab")
   tab.click("Messages")
   expect_no_job(tab)
 }

@@ -1,6 +1,6 @@
 import json
 import test_tabs { css, open_tab }
-import ../page_helpers { board }
+import ../page_helpers { board, store_register }
 import ../rules/sample
 import ../rules/suppliers { Supplier }
 
@@ -32,7 +32,7 @@ test "with nothing required everyone is cleared, a square names just four, and t
   book.suppliers =
     List.filled_by(6, n => Supplier { id: "{n}", name: "Firm {6 - n}", checklists: ["roofing"] })
   tab = open_tab("/overview")
-  tab.store(:unsent, "register", json.encode(book))
+  store_register(tab, json.encode(book))
   expect tab.texts(css(".square span"))[..5]
     == ["Firm 1", "Firm 2", "Firm 3", "Firm 4", "and 2 more"]
   expect tab.texts(css(".square strong"))[2..4] == ["6 cleared", "No suppliers"]

@@ -1,5 +1,5 @@
 import test_tabs { css, open_tab, role }
-import ../page_helpers { board, enter_dates, gaps_of, open_sample_unbooked, problem }
+import ../page_helpers { board, delete, enter_dates, gaps_of, open_sample_unbooked, problem }
 
 with test_tabs
 
@@ -47,8 +47,7 @@ test "deleting a requirement says what goes with it, and can be declined" {
   tab.click("Delete Hazmat training")
   expect tab.is_visible("No job will need it any more. 5 documents and 1 waiver will go with it.")
   tab.click("Cancel")
-  tab.click("Delete Hazmat training")
-  tab.click(role(:button, "Delete"))
+  delete(tab, "Delete Hazmat training")
   tab.click("Job check")
   expect tab.texts(css(".count")) == ["3", "0", "1"]
 }
@@ -58,10 +57,7 @@ test "a tab carries on when another deletes the site and the requirement that it
   tab.type("Site", "Maple Street School")
   tab.click("Add document: Background check for Copper & Slate from Mar 15")
   enter_dates(tab, "2027-03-01", "2027-12-31")
-  for name in ["Background check", "Maple Street School"] {
-    other.click("Delete {name}")
-    other.click(role(:button, "Delete"))
-  }
+  for name in ["Background check", "Maple Street School"] { delete(other, "Delete {name}") }
 
   expect problem(tab) == "Choose a requirement."
   tab.click("Cancel")

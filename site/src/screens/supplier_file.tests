@@ -1,5 +1,5 @@
-import test_tabs { css, open_blank_tab, open_tab, role, wait }
-import ../page_helpers { bar, board, cells }
+import test_tabs { css, open_blank_tab, open_tab, wait }
+import ../page_helpers { bar, board, cells, confirm_deletion, delete }
 
 with test_tabs
 
@@ -45,15 +45,14 @@ test "a waiver that's moved to another requirement no longer excuses the first" 
   tab.click("Job check")
   expect board(tab)[2] == "Copper & Slate, Ironwood Contractors"
   tab.back()
-  tab.click("Delete the waiver of Roofing license to Apr 10, 2027")
-  tab.click(role(:button, "Delete"))
+  delete(tab, "Delete the waiver of Roofing license to Apr 10, 2027")
   expect tab.is_visible("Nothing has been waived.")
 }
 
 test "a double click deletes only one document, and Undo brings it back" {
   tab = open_tab("/suppliers/northgate")
   tab.double_click("Delete General liability to Dec 30, 2027")
-  tab.click(role(:button, "Delete"))
+  confirm_deletion(tab)
   expect cells(tab, "#documents", 1) == ["Hazmat training", "Roofing license", "Workers' comp"]
   tab.click("Undo")
   expect cells(tab, "#documents", 1).size == 4

@@ -1,6 +1,6 @@
 import test_tabs { css, open_tab, role, wait }
 import ../message_helpers { recipients, tick }
-import ../page_helpers { board, cells, keep_sample, problem }
+import ../page_helpers { board, cells, delete, keep_sample, problem }
 
 with test_tabs
 
@@ -59,8 +59,7 @@ test "a form for a supplier that another tab has deleted says so" {
   tab.click("Waive: Workers' comp for Copper & Slate from Mar 18")
   tab.type("Reason", "Urgent")
   tab.type("Approved by", "Lee")
-  other.click("Delete supplier")
-  other.click(role(:button, "Delete"))
+  delete(other, "Delete supplier")
   expect other.is_visible("This supplier isn't on the register.")
   expect problem(tab).ends_with("was deleted in another tab.")
 }
@@ -111,8 +110,7 @@ test "a new supplier can be saved after another tab deletes the site that was pi
   tab.type("Name", "Apex")
   tab.type("Usual sites", "lab")
   tab.click(role(:option, "Harbor Lab"))
-  other.click("Delete Harbor Lab")
-  other.click(role(:button, "Delete"))
+  delete(other, "Delete Harbor Lab")
   expect problem(tab) == "" and tab.texts(css("h1")) == ["Apex"]
 }
 
