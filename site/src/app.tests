@@ -1,10 +1,51 @@
-import test_tabs { css, open_tab }
+import test_tabs { css, open_tab, role }
+import ./page_helpers { board, enter_dates }
 
 with test_tabs
 
 const screens: List<Text> = [
   "/", "/bookings", "/overview", "/suppliers", "/suppliers/saffron", "/requirements", "/messages",
 ]
+
+test "an office goes from an empty register to a cleared supplier" {
+  tab = open_tab("/messages")
+  tab.click("Start your own")
+  tab.click("Replace")
+  expect tab.is_visible("There's nobody to chase.") and not tab.is_visible("Start your own")
+  tab.click("Overview")
+  tab.click("Set up requirements")
+  for (button, name) in [
+    ("Add paperwork", "Liability"), ("Add site", "Depot"), ("Add kind of work", "Paving"),
+  ] {
+    tab.click(button)
+    tab.type("Name", name)
+    if name == "Paving" { tab.click(role(:checkbox, "Liability")) }
+    tab.click("Save")
+  }
+
+  tab.click("Suppliers")
+  expect tab.is_visible("There are no suppliers yet.")
+  tab.click("Add supplier")
+  tab.type("Name", "Flint")
+  tab.type("Work that it does", "p")
+  tab.click(role(:option, "Paving"))
+  tab.click("Save")
+  tab.click("Add document")
+  tab.type("Requirement", "Liability")
+  enter_dates(tab, "2027-03-15", "2027-03-26")
+  tab.type("Coverage", "1k")
+  tab.double_click("Save")
+  expect tab.count(css("#documents tbody tr")) == 1
+  tab.visit("/")
+  expect board(tab) == ["Flint", "", ""]
+}
+
+test "the sample can be kept" {
+  tab = open_tab("/")
+  tab.click("Keep this one")
+  tab.reload()
+  expect not tab.is_visible("Keep this one") and tab.texts(css(".count")) == ["2", "1", "1"]
+}
 
 test "every screen fits a phone and a tablet" {
   set_time_limit(120s)

@@ -2,7 +2,7 @@
 import json
 import test_tabs { BrowserTab, css, open_tab, role }
 import ./page_helpers {
-  fill_in, from_menu, open_with_saved, problem, replace_from_menu, restore, saved_json,
+  delete, fill_in, from_menu, open_with_saved, problem, replace_from_menu, restore, saved_json,
   store_register,
 }
 import ./rules/fixtures { booking, days, document }
@@ -64,6 +64,45 @@ fn expect_saved(tab: BrowserTab, backup: Str) {
   expect tab.count(css("main [role=alert]")) == 0
   tab.reload()
   expect tab.count(css("main [role=alert]")) == 0 and saved_json(tab) == backup
+}
+
+test "saved text that's no register, or has a misspelled field, is reported and can be rescued" {
+  text = each("damaged", damaged(backup_of(1)))
+  tab = open_unreadable(text)
+  tab.click("Download what was saved")
+  expect tab.downloads()[0].text() == text
+}
+
+test "whatever is saved over an unreadable register, each tab can still download it" {
+  set_time_limit(120s)
+  (tab, other) = (open_tab("/suppliers/volt"), open_tab("/"))
+  expect not menu(other).has("Download the unreadable register")
+
+  text = `{"requirements":[{"id":"liability","name":"General lia`
+  store_register(tab, text)
+  tab.reload()
+  match each(0..=3) {
+    0 => {
+      tab.click("Edit details")
+      tab.type("Name", "Volt Sisters")
+      tab.click("Save")
+    }
+    1 => {
+      delete(tab, "Delete supplier")
+      tab.click("Undo")
+    }
+    2 => replace_from_menu(tab, "Empty the register")
+    else => {
+      tab.click("Requirements")
+      delete(tab, "Delete Roofing")
+      tab.click("Keep this one")
+    }
+  }
+
+  for reader in [tab, other, open_tab("/")] {
+    from_menu(reader, "Download the unreadable register")
+    expect reader.downloads().last()?.text() == text
+  }
 }
 
 test "a register of 2.7 MB can be restored, once staff agree to lose its unreadable text" {
