@@ -1,8 +1,8 @@
 // A deletion's question stays open while another tab changes the register.
 import test_tabs { BrowserTab, open_tab, role }
 import ./page_helpers {
-  Form, confirm_deletion, drop_backup, enter_dates, fill_in, from_menu, keep_sample, saved_json,
-  store_register,
+  Form, confirm_deletion, delete, drop_backup, enter_dates, fill_in, from_menu, has_toast,
+  keep_sample, saved_json, store_register,
 }
 
 with test_tabs
@@ -12,7 +12,7 @@ fn expect_refusal(tab: BrowserTab, answer: Str = "Delete") {
   before = saved_json(tab)
   tab.click(role(:button, answer))
   expect saved_json(tab) == before
-  expect tab.is_visible("That has changed since you were asked, so it wasn't deleted.")
+  expect has_toast(tab, "info", "That has changed since you were asked, so it wasn't deleted.")
 }
 
 test "paperwork doesn't take a document that its question didn't count" {
@@ -61,6 +61,15 @@ test "nor is a supplier that's been given a waiver" {
   other.type("Approved by", "Lee")
   other.click("Save")
   expect_refusal(tab)
+}
+
+test "a document that another tab has deleted meanwhile is said to have changed" {
+  keep_sample()
+  (tab, other) = (open_tab("/suppliers/ironwood"), open_tab("/suppliers/ironwood"))
+  tab.click("Delete Hazmat training to Mar 21, 2027")
+  delete(other, "Delete Hazmat training to Mar 21, 2027")
+  expect_refusal(tab)
+  expect tab.is_disabled("Undo the last change") and not tab.is_visible("Undo")
 }
 
 test "whatever the question is about, it's refused just if that has changed, heard of or not" {

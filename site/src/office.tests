@@ -28,6 +28,24 @@ test "changes can be undone and redone, one at a time" {
   expect board(tab)[2] == ""
 }
 
+test "just the last 50 changes can be undone" {
+  set_time_limit(240s)
+  keep_sample()
+  tab = open_tab("/suppliers/juniper")
+  for number in 1..=51 {
+    tab.click("Edit details")
+    tab.type("Contact person", "Person {number}")
+    tab.click("Save")
+  }
+
+  for _ in 0..50 { tab.click("Undo the last change") }
+  expect tab.texts(css("hgroup p")) == ["Person 1 · office@juniper.example"]
+  expect tab.is_visible("Undone.") and tab.is_disabled("Undo the last change")
+  tab.click("Redo")
+  expect tab.texts(css("hgroup p")) == ["Person 2 · office@juniper.example"]
+  expect tab.is_visible("Redone.")
+}
+
 test "two tabs with forms open at once both save, and neither can undo the other's work" {
   (one, other) = (open_tab("/"), open_tab("/"))
   begin_waiver(one, "General liability", "Mar 15")

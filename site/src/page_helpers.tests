@@ -68,6 +68,13 @@ pub fn problem(tab: BrowserTab) -> Text {
   tab.texts(css("form [role=alert]")).join(" ")
 }
 
+pub fn form_title(tab: BrowserTab) -> Text { tab.texts(css("form h2")).join(" ") }
+
+// `kind` is "info", "success" or "error".
+pub fn has_toast(tab: BrowserTab, kind: Str, text: Str) -> Bool {
+  tab.has_text(css("[data-kind={kind}]"), text)
+}
+
 // The texts in one column of a table, which counts from 1.
 pub fn cells(tab: BrowserTab, within: Str, column: Int) -> List<Text> {
   tab.texts(css("{within} tbody tr > :nth-child({column})"))

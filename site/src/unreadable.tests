@@ -2,8 +2,8 @@
 import json
 import test_tabs { BrowserTab, css, open_tab, role }
 import ./page_helpers {
-  delete, fill_in, from_menu, open_with_saved, problem, replace_from_menu, restore, saved_json,
-  store_register,
+  delete, fill_in, from_menu, has_toast, open_with_saved, problem, replace_from_menu, restore,
+  saved_json, store_register,
 }
 import ./rules/fixtures { booking, days, document }
 import ./rules/register { Register }
@@ -159,6 +159,28 @@ test "the sample that stands in isn't offered as a backup" {
   expect menu(tab).has("Download a backup")
 }
 
+test "two texts are numbered in the menu, until one is discarded" {
+  set_time_limit(120s)
+  tab = open_tab("/")
+  for text in ["first", "second"] {
+    store_register(tab, text)
+    tab.reload()
+    replace_from_menu(tab, "Empty the register")
+  }
+
+  expect menu(tab).filter(it => it.contains("unreadable")) == [
+    "Download unreadable register 1", "Discard unreadable register 1",
+    "Download unreadable register 2", "Discard unreadable register 2",
+  ]
+  from_menu(tab, "Download unreadable register 1")
+  from_menu(tab, "Discard unreadable register 1")
+  expect tab.is_visible("Discard unreadable register 1?")
+  tab.click("Discard")
+  expect tab.is_visible("Discarded unreadable register 1.")
+  from_menu(tab, "Download the unreadable register")
+  expect tab.downloads().map(it => it.text()) == ["first", "second"]
+}
+
 // Where the unreadable text is. The page has kept several since before it offered more than one.
 type Place = in_register | kept | in_register_and_two_kept
 
@@ -272,6 +294,15 @@ test "nor does it go for a browser that saves nothing" {
   replace_from_menu(tab, "Empty the register")
   expect tab.is_visible("This browser couldn't save that change.")
   expect offered(tab) == ["damaged ".repeat(100)]
+}
+
+test "in such a browser, nothing is deleted from the sample that stands in" {
+  tab = open_with_saved("damaged", "/suppliers/volt")
+  tab.set_storage_full(true)
+  delete(tab, "Delete supplier")
+  expect has_toast(tab, "error", "This browser couldn't save that change.")
+  expect tab.texts(css("h1")) == ["Volt Brothers"]
+  expect tab.has_text(css("main [role=alert]"), warning) and saved_json(tab) == "damaged"
 }
 
 test "text that turns up under an open tab is kept, whatever that tab does next" {

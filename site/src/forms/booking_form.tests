@@ -1,6 +1,10 @@
 import test_tabs { BrowserTab, css, in_row, open_tab }
-import ../page_helpers { board, confirm_deletion, delete, problem, saved_json, store_register }
-import ../two_firms { book_ash, open_booked, open_on_june_job, redate_policy, show_ash, show_job }
+import ../page_helpers {
+  form_title, keep_sample, board, confirm_deletion, delete, problem, saved_json, store_register,
+}
+import ../two_firms {
+  book_ash, open_booked, open_on_june_job, redate_policy, show_ash, show_bookings, show_job,
+}
 
 with test_tabs
 
@@ -21,6 +25,23 @@ test "a cleared firm is booked under a trimmed order number, and a blocked one c
   expect problem(tab) == "" and saved_json(tab).contains(`"order":"PO-1"`)
   tab.reload()
   expect (offer(tab, "Ash"), offer(tab, "Birch")) == ("Booked: PO-1", "")
+}
+
+test "a new booking's form has the job's dates as a line, and a saved one's has fields for them" {
+  keep_sample()
+  tab = open_tab("/")
+  job = "Roofing at Harbor Lab, Mar 15 – Mar 26, 2027"
+  tab.click("Book Summit Roofing")
+  expect form_title(tab) == "Book Summit Roofing" and tab.texts(css("form p")) == [job]
+  expect tab.texts(css("form label")) == ["Order number"]
+  tab.type("Order number", "PO-9")
+  tab.click("Save")
+  expect tab.is_visible("Saved the booking.")
+
+  show_bookings(tab)
+  tab.click("Edit the booking of Summit Roofing for {job}")
+  expect form_title(tab) == "Booking for Summit Roofing" and tab.texts(css("form p")) == [job]
+  expect tab.texts(css("form label")) == ["Order number", "First day", "Last day"]
 }
 
 test "a waived firm can be booked, and that can be undone" {

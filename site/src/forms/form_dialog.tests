@@ -1,5 +1,5 @@
 import test_tabs { css, open_tab, role }
-import ../page_helpers { Form, fill_in, problem, saved_json }
+import ../page_helpers { Form, fill_in, form_title, keep_sample, problem, restore, saved_json }
 
 with test_tabs
 
@@ -75,4 +75,30 @@ test "words in any field of any form are unsaved work, and are saved or else ref
     expect tab.browser_messages() == ["Leave without saving?"]
     if problem(tab) == "" { expect saved_json(tab).contains("Zebra") }
   }
+}
+
+test "a record that a backup left with no name opens as a new one, and is saved in its own place" {
+  (name, address, button, title) = each(
+    (
+      "General liability",
+      "/requirements",
+      css("#paperwork li:first-child [data-tip=Edit]"),
+      "New paperwork",
+    ),
+    (
+      "Harbor Lab",
+      "/requirements",
+      css("[data-scope=site] li:first-child [data-tip=Edit]"),
+      "New site",
+    ),
+    ("Volt Brothers", "/suppliers/volt", "Edit details", "New supplier"),
+  )
+  keep_sample()
+  tab = open_tab(address)
+  original = saved_json(tab)
+  restore(tab, original.replace(name, ""))
+  tab.click(button)
+  expect form_title(tab) == title
+  tab.type("Name", name)
+  expect problem(tab) == "" and saved_json(tab) == original
 }

@@ -1,5 +1,5 @@
 import test_tabs { BrowserTab, css, open_tab, role, wait }
-import ../message_helpers { draft_for, items_for, recipients, tick }
+import ../message_helpers { draft_for, draft_on_show, items_for, recipients, tick }
 import ../page_helpers { delete, keep_sample, open_sample_unbooked }
 
 with test_tabs
@@ -48,6 +48,21 @@ test "each supplier that owes something has one message, and a renewed policy is
     "Copper & Slate (2 items)", "Ironwood Contractors (1 item)", "Northgate Exteriors (1 item)",
     "Saffron Table (2 items)", "Volt Brothers (1 item)",
   ]
+}
+
+test "the notice and the chosen message last through a reload, and a new tab has that notice" {
+  keep_sample()
+  tab = open_tab("/messages")
+  tab.type("Expiring within", "14 days")
+  due: List<Text> = ["Saffron Table (2 items)", "Volt Brothers (1 item)"]
+  expect recipients(tab) == due
+  chosen = draft_for(tab, "Volt Brothers")
+  tab.reload()
+  expect tab.texts(css("article h2")) == ["Paperwork needed from Volt Brothers"]
+  expect draft_on_show(tab) == chosen and tab.is_visible("Copied the message.")
+
+  other = open_tab("/messages")
+  expect other.value("Expiring within") == "14" and recipients(other) == due
 }
 
 test "a message has the job's gaps and then the routine ones, with nothing said twice" {
