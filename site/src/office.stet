@@ -7,13 +7,12 @@ import widgets/dialog
 import widgets/toasts
 import ./calendar
 import ./rules/bookings
-import ./rules/register { Change, Refused, Register }
+import ./rules/refusals { Attempt, Refusal, not_saved }
+import ./rules/register { Change, Register }
 import ./rules/sample
 import ./unreadable { Unread }
 
 const storage_key = "register"
-pub const not_saved = "This browser couldn't save that change."
-pub const has_changed = "That has changed since you were asked, so it wasn't deleted."
 
 // This area outlasts a browser that crashes just after a save.
 live saved = storage.slot(
@@ -47,14 +46,8 @@ task allow_other_screens {
 
 pub fn saved_text() -> Text { Storage.get(:unsent, storage_key) else "" }
 
-// Another tab has changed what this one would replace.
-pub data Overtaken {}
-
-// The change would only fit in place of text that can't be read, so it wasn't made.
-pub data NoRoom {}
-
 // Saves what `update` makes of the newest register, and returns that one as it was.
-fn save<E>(update: pure fn(Register) -> Register fails E) -> Register fails E | NoRoom {
+fn save(update: pure fn(Register) -> Register fails Refusal) -> Register {
   @saved.read_again()
   if not @is_unreadable {
     return @saved.change(newest => {
@@ -65,7 +58,7 @@ fn save<E>(update: pure fn(Register) -> Register fails E) -> Register fails E | 
 
   before = copy @book
   next = update(before)
-  if not unreadable.set_aside(storage_key, growth_for(next)) { fail NoRoom {} }
+  if not unreadable.set_aside(storage_key, growth_for(next)) { fail Refusal.no_room }
   @saved.read_again()
   @saved.set(next)
   before
@@ -81,7 +74,7 @@ fn growth_for(next: Register) -> Int {
 // when the form or the question appeared.
 pub fn make(change: Change, news: Str, seen: Register) {
   before = save(newest => {
-    if newest.has_changed_since(seen, change) { fail Overtaken {} }
+    if newest.has_changed_since(seen, change) { fail Refusal.stale }
     newest.after(change)
   })
 
@@ -98,7 +91,7 @@ pub fn texts_in_the_way(other: Register) -> List<Unread> {
 // Makes the change as `make` does, but discards the texts first.
 pub fn make_in_place_of(texts: [Unread], change: Change, news: Str, seen: Register) {
   @saved.read_again()
-  if @book.has_changed_since(seen, change) or not unreadable.discard(texts) { fail Overtaken {} }
+  if @book.has_changed_since(seen, change) or not unreadable.discard(texts) { fail Refusal.stale }
   @saved.read_again()
   make(change, news, @book)
 }
@@ -115,12 +108,14 @@ pub action remove(change: Change, name: Text, detail: Text = "") {
       make(change, "Deleted {name}.", seen)
     }
   } catch refusal {
-    match refusal {
-      Refused(rule) => toasts.show(rule.message)
-      NoRoom(_) => toasts.show(not_saved, kind: :error)
-      else => toasts.show(has_changed)
-    }
+    show_refusal(refusal, :deletion)
   }
+}
+
+// A form shows its refusal itself, beside what was typed.
+pub fn show_refusal(refusal: Refusal, attempt: Attempt) {
+  kind: toasts.Kind = if refusal == :no_room { :error } else { :info }
+  toasts.show(refusals.words(refusal, attempt), kind: kind)
 }
 
 pub fn step_back() {
@@ -138,15 +133,11 @@ fn go_to(value: Register, news: Str) {
   offer_undo.stop()
   shown = copy @book
   _ = save(newest => {
-    if newest != shown { fail Overtaken {} }
+    if newest != shown { fail Refusal.stale }
     value
   }) catch refusal {
     forget_history()
-    match refusal {
-      NoRoom(_) => toasts.show(not_saved, kind: :error)
-      Overtaken(_) => toasts.show("Another tab has changed the register, so that can't be done.")
-    }
-
+    show_refusal(refusal, :undo_or_redo)
     return
   }
 

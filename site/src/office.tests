@@ -147,7 +147,8 @@ test "a tab that's refused because it was asleep catches up" {
     expect tab.is_visible("Another tab has changed the register, so that can't be done.")
   } else {
     tab.click("Edit details")
-    expect problem(tab).contains("another tab")
+    expect problem(tab)
+      == "This can't be saved, because another tab has changed or deleted it. Cancel to see how it stands now."
     tab.click("Cancel")
   }
 

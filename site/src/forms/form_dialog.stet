@@ -1,9 +1,10 @@
 // The frame of every form. A click outside it does nothing, so a slip can't lose what's typed.
 import router
 import widgets/dialog
-import ../office { NoRoom, Overtaken }
+import ../office
 import ../rules/drafts { Mistake }
-import ../rules/register { Change, Outdated, Refused, Register }
+import ../rules/refusals
+import ../rules/register { Change, Register }
 
 // `on.save` is given the register as it was when the form opened.
 pub view FormDialog(
@@ -38,16 +39,6 @@ pub view FormDialog(
 // Makes the change that a form describes. Returns what's wrong, or none if it was made.
 pub fn submit(news: Str, seen: Register, read_form: fn() -> Change fails Mistake) -> Text? {
   change = read_form() catch mistake { return mistake.message }
-  office.make(change, news, seen) catch refusal {
-    reason = match refusal {
-      Refused(rule) => return rule.message
-      NoRoom(_) => return office.not_saved
-      Outdated(_) => "something that it names was deleted in another tab."
-      Overtaken(_) => "another tab has changed or deleted it. Cancel to see how it stands now."
-    }
-
-    return "This can't be saved, because {reason}"
-  }
-
+  office.make(change, news, seen) catch refusal { return refusals.words(refusal, :form) }
   none
 }

@@ -8,7 +8,7 @@ import widgets/dialog
 import widgets/menus { MenuItem }
 import widgets/toasts
 import ../calendar
-import ../office { NoRoom }
+import ../office
 import ../rules/register { Change, Register }
 import ../rules/sample
 import ../unreadable { Unread }
@@ -149,7 +149,11 @@ action discard(one: Unread, name: Text) {
   texts: List<Unread> = [one]
   detail = "That frees its room in this browser, and can't be undone."
   if not await agrees_to_lose(texts, "Discard {name}?", detail, "Discard") { return }
-  toasts.show(if unreadable.discard(texts) { "Discarded {name}." } else { office.has_changed })
+  if unreadable.discard(texts) {
+    toasts.show("Discarded {name}.")
+  } else {
+    office.show_refusal(:stale, :deletion)
+  }
 }
 
 fn download(text: Str) {
@@ -175,9 +179,6 @@ action replace_with(other: Register, what: Text) {
       office.make_in_place_of(texts, change, replaced, seen)
     }
   } catch refusal {
-    match refusal {
-      NoRoom(_) => toasts.show(office.not_saved, kind: :error)
-      else => toasts.show(office.has_changed)
-    }
+    office.show_refusal(refusal, :deletion)
   }
 }

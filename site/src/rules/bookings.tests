@@ -1,7 +1,8 @@
 // Compares bookings with a model that goes through a supplier's papers a day at a time.
 import ./fixtures { Few, Level, booking, days, document, firm, waiver }
 import ./needs { Need, Requirement }
-import ./register { Outdated, Refused, Register }
+import ./refusals { Refusal }
+import ./register { Register }
 
 // A policy or a waiver, within days 0 to 24.
 data Cover { start: Few, length: Few, amount: Level, is_waiver: Bool }
@@ -67,9 +68,9 @@ test "a booking is refused just if it adds a day on which the firm can't be used
       if is_fair {
         expect book.after(:put_booking(wanted)).bookings == [wanted]
       } else {
-        expect book.after(:put_booking(wanted)) fails Refused {
-          message: "Acme may not be used on those dates.",
-        }
+        expect book.after(:put_booking(wanted)) fails Refusal.booking_rule(
+          "Acme may not be used on those dates."
+        )
       }
     }
   }
@@ -81,14 +82,14 @@ test "days aren't let off because another booking has them, or they were for ano
     booking("1", "acme", "office", days(0, 9)),
     booking("1", "birch", "lab", days(0, 9)),
   )
-  expect office([], [other]).after(:put_booking(at_lab("1", 1, 2))) fails Refused { .. }
+  expect office([], [other]).after(:put_booking(at_lab("1", 1, 2))) fails Refusal.booking_rule(_)
 }
 
 test "a firm never has the very same job twice, but may have one that overlaps" {
   book = office([], [booking("1", "acme", "office", days(1, 5))])
-  expect book.after(:put_booking(booking("2", "acme", "office", days(1, 5)))) fails Refused {
-    message: "Acme is already booked for that job (order 1).",
-  }
+  expect book.after(
+    :put_booking(booking("2", "acme", "office", days(1, 5)))
+  ) fails Refusal.booking_rule("Acme is already booked for that job (order 1).")
 
   fair =
     each(booking("2", "acme", "office", days(1, 4)), booking("2", "birch", "office", days(1, 5)))
@@ -103,9 +104,9 @@ test "what a booking names can't be deleted until the booking is, nor booked aft
     (register.Change.remove_checklist("roofing"), "Roofing"),
     (register.Change.remove_checklist("office"), "Office"),
   )
-  expect book.after(change) fails Refused { message: "{name} has bookings. Delete those first." }
+  expect book.after(change) fails Refusal.booking_rule("{name} has bookings. Delete those first.")
   emptied = book.after(:remove_booking("1")).after(change)
-  expect emptied.after(:put_booking(made)) fails Outdated {}
+  expect emptied.after(:put_booking(made)) fails Refusal.inconsistent
 }
 
 test "no other change is refused for putting a booking at risk" {

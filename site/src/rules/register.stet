@@ -7,6 +7,7 @@ import ./losses
 import ./money { Amount }
 import ./needs { Checklist, Id, Requirement, Scope }
 import ./outcomes { has_details, is_outcome, lacks_checklist, lacks_requirement }
+import ./refusals { Refusal }
 import ./suppliers { Document, Supplier, Waiver }
 
 // The bookings are in the order that they were made.
@@ -88,12 +89,6 @@ pub type Change =
   | replace_all(Register)
   | adopt_sample
 
-// The change names something that isn't there, as when another tab has just deleted it.
-pub data Outdated {}
-
-// The change would break a rule about bookings.
-pub data Refused { message: Text }
-
 // Returns the register as it is after the change.
 pub fn Register.after(self, change: Change) -> Register {
   // A change does what it says, and leaves alone all that it doesn't name.
@@ -106,7 +101,7 @@ pub fn Register.after(self, change: Change) -> Register {
   @check(change)
   var next = self
   next.apply(change)
-  if not next.is_consistent() { fail Outdated {} }
+  if not next.is_consistent() { fail Refusal.inconsistent }
   next
 }
 
@@ -131,23 +126,23 @@ pub fn Register.check(self, change: Change) {
   }
 }
 
-fn has_bookings(name: Str) -> Refused {
-  Refused { message: "{name} has bookings. Delete those first." }
+fn has_bookings(name: Str) -> Refusal {
+  Refusal.booking_rule("{name} has bookings. Delete those first.")
 }
 
 fn Register.check_booking(self, booking: Booking) {
   claim if succeeds { adds_only_usable_days(self, booking) }
 
-  firm = @supplier(booking.supplier) else fail Outdated {}
-  if not @fits_job(booking.job) { fail Outdated {} }
+  firm = @supplier(booking.supplier) else fail Refusal.inconsistent
+  if not @fits_job(booking.job) { fail Refusal.inconsistent }
   if not bookings.may_use(firm, @checklists, booking.job, booking.added_days(@bookings)) {
-    fail Refused { message: "{firm.name} may not be used on those dates." }
+    fail Refusal.booking_rule("{firm.name} may not be used on those dates.")
   }
 
   twin = @bookings.first_where(
     it => it.id != booking.id and it.supplier == firm.id and it.job == booking.job
   ) else return
-  fail Refused { message: "{firm.name} is already booked for that job (order {twin.order})." }
+  fail Refusal.booking_rule("{firm.name} is already booked for that job (order {twin.order}).")
 }
 
 // Whether what the change would replace or delete isn't as it was in `seen`. A form puts a whole
@@ -207,8 +202,8 @@ fn put<T: Copy + Owned>(edit items: List<T>, item: T, id_of: fn(T) -> Id) {
   }
 }
 
-fn Register.on_file(self, id: Str) -> edit Supplier fails Outdated {
-  @suppliers[@suppliers.find_where(it => it.id == id) else fail Outdated {}]
+fn Register.on_file(self, id: Str) -> edit Supplier fails Refusal {
+  @suppliers[@suppliers.find_where(it => it.id == id) else fail Refusal.inconsistent]
 }
 
 // The paperwork on file is kept, since it may have changed while the form was open.

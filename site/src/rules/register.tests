@@ -62,8 +62,8 @@ test "whatever is removed is no longer named anywhere" {
 
 test "a change that names something deleted is refused" {
   change = Change.put_document("summit", document("food", days(1, 2)))
-  expect office().after(:remove_supplier("summit")).after(change) fails Outdated {}
-  expect office().after(:remove_requirement("food")).after(change) fails Outdated {}
+  expect office().after(:remove_supplier("summit")).after(change) fails Refusal.inconsistent
+  expect office().after(:remove_requirement("food")).after(change) fails Refusal.inconsistent
 }
 
 test "a backup with a repeated or blank id isn't read, wherever the id is" {
@@ -137,7 +137,12 @@ test "a change is refused just when it doesn't fit, and the register always read
   var book = Register.empty()
   for step in opening + steps {
     (change, fits) = plan(step, book)
-    if fits { book = book.after(change) } else { expect book.after(change) fails Outdated {} }
+    if fits {
+      book = book.after(change)
+    } else {
+      expect book.after(change) fails Refusal.inconsistent
+    }
+
     expect Register.parse(json.encode(book)) == book
   }
 }
