@@ -1,5 +1,5 @@
-// The office's register, which is saved in the browser. Every change goes through `make`.
-import json
+// The office's register, which is saved in the browser. Staff change it by `make`, and by undo and
+// redo. All three write it by `save`.
 import router
 import storage
 import extra/undo
@@ -46,28 +46,34 @@ task allow_other_screens {
 
 pub fn saved_text() -> Text { Storage.get(:unsent, storage_key) else "" }
 
+// The slot may be behind storage for two reasons. A tab that was frozen may not have heard of
+// another's save, so this comes before each decision that goes by what's saved. And the slot isn't
+// told when unreadable.stet takes text out of its place, so this comes after that.
+fn catch_up() { @saved.read_again() }
+
 // Saves what `update` makes of the newest register, and returns that one as it was.
 fn save(update: pure fn(Register) -> Register fails Refusal) -> Register {
-  @saved.read_again()
-  if not @is_unreadable {
-    return @saved.change(newest => {
-      next = update(newest)
-      replace(edit newest, next)
-    })
-  }
-
-  before = copy @book
-  next = update(before)
-  if not unreadable.set_aside(storage_key, growth_for(next)) { fail Refusal.no_room }
-  @saved.read_again()
-  @saved.set(next)
-  before
+  catch_up()
+  if @is_unreadable { save_over_unreadable(update) } else { save_over_register(update) }
 }
 
-// How much more of the browser's storage it takes to save `next`, if no unreadable text goes.
-fn growth_for(next: Register) -> Int {
-  replaced = if @is_unreadable { 0 } else { saved_text().utf16_size() }
-  json.encode(next).utf16_size() - replaced
+// `change` runs the update again if another tab saves meanwhile.
+fn save_over_register(update: pure fn(Register) -> Register fails Refusal) -> Register {
+  @saved.change(newest => {
+    next = update(newest)
+    replace(edit newest, next)
+  })
+}
+
+// The update is to what's on show in place of the text. That's the sample, or in a tab that was
+// already open, the last register that it could read. It isn't saved, so `change` can't be used.
+fn save_over_unreadable(update: pure fn(Register) -> Register fails Refusal) -> Register {
+  stand_in = copy @book
+  next = update(stand_in)
+  unreadable.set_aside(storage_key, next)
+  catch_up()
+  @saved.set(next)
+  stand_in
 }
 
 // Makes the change, and shows `news` with a button that undoes it. `seen` is the register as it was
@@ -84,15 +90,20 @@ pub fn make(change: Change, news: Str, seen: Register) {
 
 // The unreadable texts that would have to go for `other` to be saved.
 pub fn texts_in_the_way(other: Register) -> List<Unread> {
-  @saved.read_again()
-  unreadable.in_the_way(growth_for(other), if @is_unreadable { storage_key } else { none })
+  catch_up()
+  unreadable.in_the_way(storage_key, other, @is_unreadable)
 }
 
-// Makes the change as `make` does, but discards the texts first.
+// Discards the texts, and then makes the change. A stale change is refused first, since nothing
+// would bring the texts back.
 pub fn make_in_place_of(texts: [Unread], change: Change, news: Str, seen: Register) {
-  @saved.read_again()
-  if @book.has_changed_since(seen, change) or not unreadable.discard(texts) { fail Refusal.stale }
-  @saved.read_again()
+  catch_up()
+  if @book.has_changed_since(seen, change) { fail Refusal.stale }
+  unreadable.discard(texts)
+
+  // If the text in the register's place has gone, the sample now stands in. That differs from
+  // `seen`, but by no change of anyone's.
+  catch_up()
   make(change, news, @book)
 }
 
@@ -128,7 +139,7 @@ pub fn step_forward() {
   if @history.redo(edit value) { go_to(value, "Redone.") }
 }
 
-// A tab that was frozen may not have heard of another's save, so this checks what's there first.
+// Undo and redo put back a whole register, which would erase a save that this tab hasn't shown.
 fn go_to(value: Register, news: Str) {
   offer_undo.stop()
   shown = copy @book

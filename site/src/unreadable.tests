@@ -318,3 +318,24 @@ test "text that turns up under an open tab is kept, whatever that tab does next"
   for target in presses { tab.click(target) }
   expect tab.count(css("form")) == 0 and offered(tab) == ["damaged"]
 }
+
+test "such a tab can restore a backup in that text's place" {
+  set_time_limit(240s)
+  (tab, texts) = open_crowded(:in_register, 500)
+  store_register(tab, backup_of(1))
+  store_register(tab, texts[0])
+  restore(tab, backup_of(10))
+  tab.click("Discard and replace")
+  expect_saved(tab, backup_of(10))
+}
+
+test "once it has saved over that text, its earlier changes can't be undone" {
+  tab = fill_in(:supplier, "Our words")
+  tab.click("Save")
+  store_register(tab, "damaged")
+  tab.click("Edit details")
+  tab.type("Contact person", "Later words")
+  tab.click("Save")
+  tab.click("Undo the last change")
+  expect saved_json(tab).contains("Our words") and tab.is_disabled("Undo the last change")
+}

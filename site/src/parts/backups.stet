@@ -149,11 +149,12 @@ action discard(one: Unread, name: Text) {
   texts: List<Unread> = [one]
   detail = "That frees its room in this browser, and can't be undone."
   if not await agrees_to_lose(texts, "Discard {name}?", detail, "Discard") { return }
-  if unreadable.discard(texts) {
-    toasts.show("Discarded {name}.")
-  } else {
-    office.show_refusal(:stale, :deletion)
+  unreadable.discard(texts) catch refusal {
+    office.show_refusal(refusal, :deletion)
+    return
   }
+
+  toasts.show("Discarded {name}.")
 }
 
 fn download(text: Str) {
