@@ -8,7 +8,8 @@ import widgets/tooltips
 import ./forms/booking_form { BookingForm }
 import ./forms/paperwork { PaperworkForms }
 import ./office
-import ./parts/backups { Banner, RegisterMenu }
+import ./parts/backups { RegisterMenu }
+import ./parts/banner { Banner }
 
 type Step = back | forward
 

@@ -1,17 +1,15 @@
-// Backing the register up, restoring it and starting afresh.
-import browser
+// The register's menu, for backing it up, restoring it and starting afresh.
 import icons { Icon }
 import json
-import time { Date }
 import uploads
 import widgets/dialog
 import widgets/menus { MenuItem }
-import widgets/toasts
 import ../calendar
 import ../office
 import ../rules/register { Change, Register }
 import ../rules/sample
-import ../unreadable { Unread }
+import ./downloads { download }
+import ./unreadable_texts { LossQuestion, UnreadableItems, agrees_to_lose }
 
 const replaced = "Replaced the register."
 const no_room = "There's no room to keep the unreadable register"
@@ -19,12 +17,6 @@ const no_room = "There's no room to keep the unreadable register"
 const no_room_detail =
   "This browser can only save the new register if the text that can't be read goes. "
     + "Download that first if you may need it, since Undo won't bring it back."
-
-// A question about losing unreadable text. Unlike `dialog.confirm`, it offers the download.
-data Question { title: Text, detail: Text, accept: Text, texts: List<Unread> }
-
-var asking: Question? = none
-var has_agreed = false
 
 pub view RegisterMenu() {
   var is_restoring = false
@@ -34,11 +26,7 @@ pub view RegisterMenu() {
     if not office.is_unreadable {
       <MenuItem on.click={download(json.encode(office.book))}>"Download a backup"</MenuItem>
     }
-    for at, one in unreadable.kept {
-      name = name_of(at, unreadable.kept)
-      <MenuItem on.click={download(one.text)}>"Download {name}"</MenuItem>
-      <MenuItem on.click={discard(one, name)}>"Discard {name}"</MenuItem>
-    }
+    <UnreadableItems/>
     <MenuItem on.click={@is_restoring = true}>"Restore a backup"</MenuItem>
     <MenuItem on.click={replace_with(sample.as_of(calendar.today), "the sample")}>
       "Load the sample"
@@ -46,34 +34,7 @@ pub view RegisterMenu() {
     <MenuItem on.click={start_empty()}>"Empty the register"</MenuItem>
   </menus.Menu>
   if @is_restoring { <RestoreDialog on.close={@is_restoring = false}/> }
-  if @asking is some(question) { <LossDialog question={question}/> }
-}
-
-// Says so whenever what's on show isn't the office's own saved register.
-pub view Banner() {
-  if office.has_save_failed {
-    <div class="alert danger" role="alert">
-      "This browser couldn't save your changes. Download a backup before you close the page."
-    </div>
-  } else if office.is_unreadable {
-    <div class="alert danger row" role="alert">
-      "The saved register can't be read, so this is the sample."
-      <button class="small" on.click={download(office.saved_text())}>
-        "Download what was saved"
-      </button>
-    </div>
-  } else if office.book.is_sample {
-    <div class="sample row screen-only">
-      <span>"This is a sample register, to try things on."</span>
-      <button class="link" on.click={start_empty()}>"Start your own"</button>
-      <button
-        class="link"
-        on.click={office.make(:adopt_sample, "It's your register now.", office.book)}
-      >
-        "Keep this one"
-      </button>
-    </div>
-  }
+  <LossQuestion/>
 }
 
 view RestoreDialog(on.close) {
@@ -110,58 +71,7 @@ view RestoreDialog(on.close) {
   </dialog.Dialog>
 }
 
-view LossDialog(question: Question) {
-  <dialog.AlertDialog aria-label={question.title} on.close={answer(false)}>
-    <div class="stack">
-      <h2>{question.title}</h2>
-      <p>{question.detail}</p>
-      <div class="row">
-        for at, one in question.texts {
-          <button on.click={download(one.text)}>"Download {name_of(at, question.texts)}"</button>
-        }
-      </div>
-      <footer class="row">
-        <button class="end" on.click={answer(false)}>"Cancel"</button>
-        <button class="danger" on.click={answer(true)}>{question.accept}</button>
-      </footer>
-    </div>
-  </dialog.AlertDialog>
-}
-
-fn answer(agrees: Bool) {
-  @has_agreed = agrees
-  @asking = none
-}
-
-pub fn agrees_to_lose(texts: [Unread], title: Text, detail: Text, accept: Text) -> Bool {
-  @asking = Question { title, detail, accept, texts }
-  await until @asking is none
-  @has_agreed
-}
-
-fn name_of(at: Int, texts: [Unread]) -> Text {
-  if texts.size == 1 { "the unreadable register" } else { "unreadable register {at + 1}" }
-}
-
-action discard(one: Unread, name: Text) {
-  skip if running
-
-  texts: List<Unread> = [one]
-  detail = "That frees its room in this browser, and can't be undone."
-  if not await agrees_to_lose(texts, "Discard {name}?", detail, "Discard") { return }
-  unreadable.discard(texts) catch refusal {
-    office.show_refusal(refusal, :deletion)
-    return
-  }
-
-  toasts.show("Discarded {name}.")
-}
-
-fn download(text: Str) {
-  Files.download(File([text], "supplier-register-{Date.from_day_number(calendar.today)}.json"))
-}
-
-fn start_empty() { replace_with(Register.empty(), "an empty one") }
+pub fn start_empty() { replace_with(Register.empty(), "an empty one") }
 
 action replace_with(other: Register, what: Text) {
   skip if running
