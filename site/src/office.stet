@@ -7,6 +7,7 @@ import widgets/dialog
 import widgets/toasts
 import ./calendar
 import ./rules/bookings
+import ./rules/reader
 import ./rules/refusals { Attempt, Refusal, not_saved }
 import ./rules/register { Change, Register }
 import ./rules/sample
@@ -18,7 +19,7 @@ const storage_key = "register"
 live saved = storage.slot(
   storage_key,
   sample.as_of(calendar.opened_on),
-  from_text: Register.parse,
+  from_text: reader.parse,
   area: :unsent,
   shows_notice: false,
   on.outside_change: forget_history(),

@@ -5,6 +5,7 @@ import test_tabs { BrowserTab, css, open_tab, role, wait }
 import ./message_helpers { draft_on_show }
 import ./page_helpers { delete, replace_from_menu, saved_json }
 import ./rules/letters
+import ./rules/reader
 import ./rules/register { Register }
 import ./rules/reminders
 
@@ -188,5 +189,5 @@ fn name_of(tab: BrowserTab, id: Str) -> Text? {
 }
 
 fn saved_register(tab: BrowserTab) -> Register {
-  Register.parse(saved_json(tab)) else panic("the register can't be read")
+  reader.parse(saved_json(tab)) else panic("the register can't be read")
 }

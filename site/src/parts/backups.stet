@@ -6,6 +6,7 @@ import widgets/dialog
 import widgets/menus { MenuItem }
 import ../calendar
 import ../office
+import ../rules/reader
 import ../rules/register { Change, Register }
 import ../rules/sample
 import ./downloads { download }
@@ -44,7 +45,7 @@ view RestoreDialog(on.close) {
     skip if running
 
     file = files.first() else return
-    if await Files.read_text(file) is some(text) and Register.parse(text) is some(found) {
+    if await Files.read_text(file) is some(text) and reader.parse(text) is some(found) {
       replace_with(found, "a backup of {found.suppliers.size.with_noun("supplier", "suppliers")}")
       await on.close()
     } else {

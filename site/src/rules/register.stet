@@ -1,10 +1,9 @@
 // Everything that the office keeps, and the changes that staff can make to it.
 import json { Json }
-import unicode
 import ./bookings { Booking, was_booked }
-import ./clearance { Job, is_blocked_on }
+import ./clearance { is_blocked_on }
+import ./consistency { fits_job, is_consistent, names_nothing_deleted }
 import ./losses
-import ./money { Amount }
 import ./needs { Checklist, Id, Requirement, Scope }
 import ./outcomes { has_details, is_outcome, lacks_checklist, lacks_requirement }
 import ./refusals { Refusal }
@@ -24,34 +23,6 @@ pub Register is Json
 pub fn Register.empty() -> Register {
   every_job = Checklist { id: "every-job", scope: :every_job, name: "Every job" }
   Register { requirements: [], checklists: [every_job], suppliers: [] }
-}
-
-// Reads what was saved or backed up. Returns none if it's damaged or contradicts itself.
-pub fn Register.parse(text: Str) -> Register? {
-  claim if result is some(book) { names_nothing_deleted(book) }
-
-  found = try json.try_decode<Register>(text)
-  given = json.parse(text) catch _ { return none }
-  kept = json.parse(json.encode(found)) catch _ { return none }
-  if has_right_fields(given.root(), kept.root()) and found.is_consistent() { found } else { none }
-}
-
-// The defaults of these fields ask for nothing, so leaving one out would weaken a requirement.
-const vital_fields: List<Text> = ["needs", "minimum", "checklists"]
-
-// The reader skips an unknown field and fills in a missing one, so this compares what it was given
-// with what it kept. `json.decode_strict` would still fill one in.
-fn has_right_fields(given: json.Node, kept: json.Node) -> Bool {
-  match (given.value(), kept.value()) {
-    (_, :missing) => false
-    (:object(members), _) => members.all(it => has_right_fields(it.value, kept.at(it.name)))
-      and vital_fields.all(name => given.at(name).has_value() == kept.at(name).has_value())
-    (:list(items), :list(others)) => {
-      var rest = copy others
-      items.all(item => rest.next() is some(other) and has_right_fields(item, other))
-    }
-    else => true
-  }
 }
 
 pub fn Register.requirement(self, id: Str) -> read Requirement {
@@ -101,7 +72,7 @@ pub fn Register.after(self, change: Change) -> Register {
   @check(change)
   var next = self
   next.apply(change)
-  if not next.is_consistent() { fail Refusal.inconsistent }
+  if not is_consistent(next) { fail Refusal.inconsistent }
   next
 }
 
@@ -134,7 +105,7 @@ fn Register.check_booking(self, booking: Booking) {
   claim if succeeds { adds_only_usable_days(self, booking) }
 
   firm = @supplier(booking.supplier) else fail Refusal.inconsistent
-  if not @fits_job(booking.job) { fail Refusal.inconsistent }
+  if not fits_job(self, booking.job) { fail Refusal.inconsistent }
   if not bookings.may_use(firm, @checklists, booking.job, booking.added_days(@bookings)) {
     fail Refusal.booking_rule("{firm.name} may not be used on those dates.")
   }
@@ -234,72 +205,3 @@ fn Register.remove_checklist(edit self, id: Str) {
   @checklists.retain(it => it.id != id)
   for edit supplier in @suppliers { supplier.checklists.retain(it => it != id) }
 }
-
-spec fn names_nothing_deleted(book: Register) -> Bool {
-  needs_exist = every checklist in book.checklists {
-    every need in checklist.needs { has_requirement(book, need.requirement) }
-  }
-
-  booked_exist = every booking in book.bookings {
-    book.suppliers.any(it => it.id == booking.supplier)
-      and book.checklists.any(it => it.id == booking.job.work and it.scope == :work)
-      and book.checklists.any(it => it.id == booking.job.site and it.scope == :site)
-  }
-
-  needs_exist and booked_exist and every supplier in book.suppliers {
-    supplier.documents.all(it => has_requirement(book, it.requirement))
-      and supplier.waivers.all(it => has_requirement(book, it.requirement))
-      and every id in supplier.checklists { book.checklists.any(it => it.id == id) }
-  }
-}
-
-spec fn has_requirement(book: Register, id: Str) -> Bool {
-  book.requirements.any(it => it.id == id)
-}
-
-// Whether ids are unique, whatever is named exists, no certificate has an amount, and each booking
-// has an order number and a job that its firm has only once.
-pub fn Register.is_consistent(self) -> Bool {
-  claim if result { names_nothing_deleted(self) }
-
-  are_ids(@requirements.map(it => it.id))
-    and are_ids(@checklists.map(it => it.id))
-    and are_ids(@suppliers.map(it => it.id))
-    and @checklists_for(:every_job).size == 1
-    and @checklists.all(it => @fits_checklist(it))
-    and @suppliers.all(it => @fits_supplier(it))
-    and @fits_bookings()
-}
-
-fn Register.fits_checklist(self, checklist: Checklist) -> Bool {
-  are_ids(checklist.needs.map(it => it.requirement))
-    and checklist.needs.all(it => @fits(it.requirement, it.minimum))
-}
-
-fn Register.fits_supplier(self, supplier: Supplier) -> Bool {
-  are_ids(supplier.checklists)
-    and are_ids(supplier.documents.map(it => it.id))
-    and are_ids(supplier.waivers.map(it => it.id))
-    and supplier.checklists.all(id => @checklists.any(it => it.id == id))
-    and supplier.documents.all(it => @fits(it.requirement, it.amount))
-    and supplier.waivers.all(it => @fits(it.requirement, 0))
-}
-
-fn Register.fits_bookings(self) -> Bool {
-  firms = Set.of(@suppliers.map(it => it.id))
-  are_ids(@bookings.map(it => it.id))
-    and Set.of(@bookings.map(it => (it.supplier, it.job))).size == @bookings.size
-    and @bookings.all(it => firms.has(it.supplier) and @fits_job(it.job))
-    and @bookings.all(it => not unicode.trim(it.order).is_empty())
-}
-
-fn Register.fits_job(self, job: Job) -> Bool {
-  @checklists.any(it => it.id == job.work and it.scope == :work)
-    and @checklists.any(it => it.id == job.site and it.scope == :site)
-}
-
-fn Register.fits(self, requirement: Str, amount: Amount) -> Bool {
-  @requirements.any(it => it.id == requirement and (it.kind == :insurance or amount == 0))
-}
-
-fn are_ids(ids: [Id]) -> Bool { Set.of(ids).size == ids.size and not ids.has("") }

@@ -2,6 +2,7 @@
 // that's added later is tried too.
 import json { Node, Tree }
 import ./fixtures { booking, days }
+import ./reader
 import ./register { Register }
 import ./sample
 
@@ -44,7 +45,7 @@ test "a misspelled field is refused at any depth, in place of the right one or b
     value = damaged.remove_at(field.path()) else panic("the field is there")
     if is_beside { expect damaged.put_at(field.path(), value) }
     expect damaged.put_at(Field { ..field, name: "{field.name}x" }.path(), value)
-    expect Register.parse(damaged.json()) is none
+    expect reader.parse(damaged.json()) is none
   }
 }
 
@@ -59,7 +60,7 @@ test "a field can be left out just if that weakens no requirement" {
   for field in fields_of(whole.root()) {
     var damaged = copy whole
     expect damaged.remove_at(field.path()) is not none
-    expect (field, Register.parse(damaged.json()) is not none) == (field, harmless.has(field.name))
+    expect (field, reader.parse(damaged.json()) is not none) == (field, harmless.has(field.name))
   }
 }
 
@@ -68,13 +69,13 @@ test "nor can any other be null" {
   for field in fields_of(whole.root()).filter(it => not harmless.has(it.name)) {
     var damaged = copy whole
     expect damaged.put_at(field.path(), :null)
-    expect Register.parse(damaged.json()) is none
+    expect reader.parse(damaged.json()) is none
   }
 }
 
 test "a second minimum can't override the first" {
   twice = each(`"minimum":5000000,"minimum":0`, `"minimum":0,"minimum":5000000`)
-  expect Register.parse(saved().json().replace(`"minimum":5000000`, twice)) is none
+  expect reader.parse(saved().json().replace(`"minimum":5000000`, twice)) is none
 }
 
 test "spacing and the order of fields make no difference" {
@@ -82,6 +83,6 @@ test "spacing and the order of fields make no difference" {
   for field in fields_of(saved().root()) {
     value = moved.remove_at(field.path()) else panic("the field is there")
     expect moved.put_at(field.path(), value)
-    expect Register.parse(json.pretty(moved.json(), "\t")) == office()
+    expect reader.parse(json.pretty(moved.json(), "\t")) == office()
   }
 }
