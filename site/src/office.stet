@@ -6,10 +6,13 @@ import extra/undo
 import widgets/dialog
 import widgets/toasts
 import ./calendar
+import ./rules/booking_rules
 import ./rules/bookings
+import ./rules/changes { Change }
+import ./rules/losses { is_stale }
 import ./rules/reader
 import ./rules/refusals { Attempt, Refusal, not_saved }
-import ./rules/register { Change, Register }
+import ./rules/register { Register }
 import ./rules/sample
 import ./unreadable { Unread }
 
@@ -81,8 +84,8 @@ fn save_over_unreadable(update: pure fn(Register) -> Register fails Refusal) -> 
 // when the form or the question appeared.
 pub fn make(change: Change, news: Str, seen: Register) {
   before = save(newest => {
-    if newest.has_changed_since(seen, change) { fail Refusal.stale }
-    newest.after(change)
+    if is_stale(change, seen, newest) { fail Refusal.stale }
+    changes.after(newest, change)
   })
 
   @history.record(before)
@@ -99,7 +102,7 @@ pub fn texts_in_the_way(other: Register) -> List<Unread> {
 // would bring the texts back.
 pub fn make_in_place_of(texts: [Unread], change: Change, news: Str, seen: Register) {
   catch_up()
-  if @book.has_changed_since(seen, change) { fail Refusal.stale }
+  if is_stale(change, seen, @book) { fail Refusal.stale }
   unreadable.discard(texts)
 
   // If the text in the register's place has gone, the sample now stands in. That differs from
@@ -114,7 +117,7 @@ pub action remove(change: Change, name: Text, detail: Text = "") {
 
   {
     // There's no use in asking about something that can't be deleted.
-    @book.check(change)
+    booking_rules.check(@book, change)
     seen = copy @book
     if await dialog.confirm("Delete {name}?", detail, accept: "Delete", is_destructive: true) {
       make(change, "Deleted {name}.", seen)

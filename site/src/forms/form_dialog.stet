@@ -2,9 +2,10 @@
 import router
 import widgets/dialog
 import ../office
+import ../rules/changes { Change }
 import ../rules/drafts { Mistake }
 import ../rules/refusals
-import ../rules/register { Change, Register }
+import ../rules/register { Register }
 
 // `on.save` is given the register as it was when the form opened.
 pub view FormDialog(

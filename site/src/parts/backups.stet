@@ -6,8 +6,9 @@ import widgets/dialog
 import widgets/menus { MenuItem }
 import ../calendar
 import ../office
+import ../rules/changes { Change }
 import ../rules/reader
-import ../rules/register { Change, Register }
+import ../rules/register { Register }
 import ../rules/sample
 import ./downloads { download }
 import ./unreadable_texts { LossQuestion, UnreadableItems, agrees_to_lose }

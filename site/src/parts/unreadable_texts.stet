@@ -12,8 +12,8 @@ type Exchange = asking(Question) | agreed | declined
 
 var exchange = Exchange.declined
 
-// Asks in the page's <LossQuestion/>, and waits for the answer. Unlike `dialog.confirm`, that offers
-// each text's download.
+// Asks in the page's <LossQuestion/>, and waits for the answer. Unlike `dialog.confirm`, that
+// offers each text's download.
 pub fn agrees_to_lose(texts: [Unread], title: Text, detail: Text, accept: Text) -> Bool {
   @exchange = :asking(Question { title, detail, accept, texts })
   await until @exchange is not :asking(_)
@@ -22,6 +22,7 @@ pub fn agrees_to_lose(texts: [Unread], title: Text, detail: Text, accept: Text) 
 
 pub view LossQuestion() {
   :asking(question) = @exchange else return
+
   <dialog.AlertDialog aria-label={question.title} on.close={@exchange = :declined}>
     <div class="stack">
       <h2>{question.title}</h2>

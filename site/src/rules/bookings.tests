@@ -1,4 +1,5 @@
 // Compares bookings with a model that goes through a supplier's papers a day at a time.
+import ./changes { Change, after }
 import ./fixtures { Few, Level, booking, days, document, firm, waiver }
 import ./needs { Need, Requirement }
 import ./refusals { Refusal }
@@ -66,9 +67,9 @@ test "a booking is refused just if it adds a day on which the firm can't be used
       }
 
       if is_fair {
-        expect book.after(:put_booking(wanted)).bookings == [wanted]
+        expect after(book, :put_booking(wanted)).bookings == [wanted]
       } else {
-        expect book.after(:put_booking(wanted)) fails Refusal.booking_rule(
+        expect after(book, :put_booking(wanted)) fails Refusal.booking_rule(
           "Acme may not be used on those dates."
         )
       }
@@ -82,37 +83,38 @@ test "days aren't let off because another booking has them, or they were for ano
     booking("1", "acme", "office", days(0, 9)),
     booking("1", "birch", "lab", days(0, 9)),
   )
-  expect office([], [other]).after(:put_booking(at_lab("1", 1, 2))) fails Refusal.booking_rule(_)
+  expect after(office([], [other]), :put_booking(at_lab("1", 1, 2))) fails Refusal.booking_rule(_)
 }
 
 test "a firm never has the very same job twice, but may have one that overlaps" {
   book = office([], [booking("1", "acme", "office", days(1, 5))])
-  expect book.after(
-    :put_booking(booking("2", "acme", "office", days(1, 5)))
+  expect after(
+    book,
+    :put_booking(booking("2", "acme", "office", days(1, 5))),
   ) fails Refusal.booking_rule("Acme is already booked for that job (order 1).")
 
   fair =
     each(booking("2", "acme", "office", days(1, 4)), booking("2", "birch", "office", days(1, 5)))
-  expect book.after(:put_booking(Booking { ..fair, order: "1" })).bookings.size == 2
+  expect after(book, :put_booking(Booking { ..fair, order: "1" })).bookings.size == 2
 }
 
 test "what a booking names can't be deleted until the booking is, nor booked afterward" {
   made = booking("1", "acme", "office", days(1, 5))
   book = office([], [made])
   (change, name) = each(
-    (register.Change.remove_supplier("acme"), "Acme"),
-    (register.Change.remove_checklist("roofing"), "Roofing"),
-    (register.Change.remove_checklist("office"), "Office"),
+    (Change.remove_supplier("acme"), "Acme"),
+    (Change.remove_checklist("roofing"), "Roofing"),
+    (Change.remove_checklist("office"), "Office"),
   )
-  expect book.after(change) fails Refusal.booking_rule("{name} has bookings. Delete those first.")
-  emptied = book.after(:remove_booking("1")).after(change)
-  expect emptied.after(:put_booking(made)) fails Refusal.inconsistent
+  expect after(book, change) fails Refusal.booking_rule("{name} has bookings. Delete those first.")
+  emptied = after(after(book, :remove_booking("1")), change)
+  expect after(emptied, :put_booking(made)) fails Refusal.inconsistent
 }
 
 test "no other change is refused for putting a booking at risk" {
   policy = Cover { start: 0, length: 4, amount: 1, is_waiver: false }
   book = office([policy, Cover { ..policy, start: 5, is_waiver: true }], [at_lab("1", 0, 9)])
-  changes: List<register.Change> = [
+  changes: List<Change> = [
     :remove_document("acme", "0"),
     :remove_waiver("acme", "1"),
     :put_details(firm([])),
@@ -124,7 +126,7 @@ test "no other change is refused for putting a booking at risk" {
     :remove_checklist("office"),
     :remove_supplier("birch"),
   ]
-  for change in changes { expect book.after(change).bookings == book.bookings }
+  for change in changes { expect after(book, change).bookings == book.bookings }
 }
 
 test "each booking is in the group that its remaining days call for, and in its place" (

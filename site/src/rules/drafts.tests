@@ -1,4 +1,5 @@
 // A change replaces a whole record, so a form mustn't lose a part that staff didn't touch.
+import ./changes { after }
 import ./fixtures { booking, days, document, waiver }
 import ./sample
 
@@ -54,11 +55,11 @@ test "a new supplier is filed with just those of its picks that are still on the
   for at, checklist in office().checklists[1..] {
     (is_picked, is_deleted) = ((picks >> at) & 1 == 1, (deletions >> at) & 1 == 1)
     if is_picked { typed.checklists.push(checklist.id) }
-    if is_deleted { book = book.after(:remove_checklist(checklist.id)) }
+    if is_deleted { book = after(book, :remove_checklist(checklist.id)) }
     if is_picked and not is_deleted { left.push(checklist.id) }
   }
 
-  filed = book.after(:put_details(SupplierDraft { details: typed }.finish(book)))
+  filed = after(book, :put_details(SupplierDraft { details: typed }.finish(book)))
   expect filed.suppliers.last()?.checklists == left
 }
 

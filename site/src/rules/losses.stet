@@ -1,8 +1,9 @@
 // What a deletion takes from the register.
 import ./bookings { Booking }
+import ./changes { Change }
 import ./needs { Checklist, Id, Need, Requirement }
 import ./outcomes { is_outcome }
-import ./register { Change, Register }
+import ./register { Register }
 import ./suppliers { Document, Supplier, Waiver }
 
 // The last four are taken from records that stay, and each comes with its record's id. A listing
@@ -16,6 +17,32 @@ pub data Loss {
   listings: List<(Id, Id)> = [],
   documents: List<(Id, Document)> = [],
   waivers: List<(Id, Waiver)> = [],
+}
+
+// Whether what the change would replace or delete isn't as it was in `seen`. A form puts a whole
+// record, so it would then undo whatever had been done to that one meanwhile, and a deletion would
+// take something that staff weren't asked about.
+pub fn is_stale(change: Change, seen: Register, now: Register) -> Bool {
+  put_back(now, change) != put_back(seen, change) or taken_by(change, now) != taken_by(change, seen)
+}
+
+// The change that would put back the record that this one replaces, if it replaces any.
+fn put_back(book: Register, change: Change) -> Change? {
+  match change {
+    :put_requirement(new) =>
+      :put_requirement(try book.requirements.first_where(it => it.id == new.id))
+    :put_checklist(new) => :put_checklist(try book.checklists.first_where(it => it.id == new.id))
+    :put_details(new) => {
+      saved = try book.supplier(new.id)
+      :put_details(Supplier { ..saved, documents: [], waivers: [] })
+    }
+    :put_document(owner, new) =>
+      :put_document(owner, try book.supplier(owner)?.documents.first_where(it => it.id == new.id))
+    :put_waiver(owner, new) =>
+      :put_waiver(owner, try book.supplier(owner)?.waivers.first_where(it => it.id == new.id))
+    :put_booking(new) => :put_booking(try book.bookings.first_where(it => it.id == new.id))
+    else => none
+  }
 }
 
 pub fn taken_by(change: Change, book: Register) -> Loss {
@@ -99,7 +126,7 @@ pub proof fn nothing_unseen_is_deleted(
   next: Register,
 ) {
   require is_deletion(change) and is_outcome(now, change, next)
-  require not now.has_changed_since(seen, change)
+  require not is_stale(change, seen, now)
   claim every it in now.requirements { next.requirements.has(it) or seen.requirements.has(it) }
   claim every it in now.bookings { next.bookings.has(it) or seen.bookings.has(it) }
   claim every list in now.checklists {

@@ -1,6 +1,7 @@
 // What each change does to the register, and that it does nothing else.
+import ./changes { Change }
 import ./needs { Checklist, Id }
-import ./register { Change, Register }
+import ./register { Register }
 import ./suppliers { Supplier }
 
 pub spec fn is_outcome(was: Register, change: Change, now: Register) -> Bool {

@@ -1,8 +1,6 @@
 // What a deletion takes is found here by making it, and seeing what's missing afterward.
+import ./changes { after }
 import ./fixtures { booking, days, document, waiver }
-import ./needs { Checklist, Need, Requirement }
-import ./register { Change, Register }
-import ./suppliers { Document, Supplier, Waiver }
 
 // With two of each record, another tab's change is often to the one that's being deleted.
 type Slot = one | other
@@ -34,7 +32,7 @@ test "a deletion is stale just if it would take something other than it would ha
     now = edited(seen, meanwhile[..count])
     for change in all_deletions() {
       if taken(seen, change).is_empty() { continue }
-      expect now.has_changed_since(seen, change) == (taken(now, change) != taken(seen, change))
+      expect is_stale(change, seen, now) == (taken(now, change) != taken(seen, change))
     }
   }
 }
@@ -50,7 +48,7 @@ fn all_deletions() -> List<Change> {
 }
 
 fn taken(book: Register, change: Change) -> List<Text> {
-  left = facts(book.after(change) catch _ { return [] })
+  left = facts(after(book, change) catch _ { return [] })
   facts(book).filter(it => not left.has(it))
 }
 
@@ -95,7 +93,7 @@ fn stocked() -> Register {
 fn edited(start: Register, edits: [Edit]) -> Register {
   var book = start
   for one in edits {
-    book = book.after(editing(one)) catch _ { continue }
+    book = after(book, editing(one)) catch _ { continue }
   }
 
   book

@@ -1,3 +1,4 @@
+import json
 import ./fixtures { Few, Level, Sort, days, document, waiver }
 import ./needs { Need }
 import ./money { Amount }
@@ -9,24 +10,24 @@ fn office() -> Register { sample.as_of(20_000) }
 
 test "putting a document twice files it once" {
   change = Change.put_document("summit", document("food", days(1, 2)))
-  expect office().after(change).after(change).suppliers[0].documents.size == 7
+  expect after(after(office(), change), change).suppliers[0].documents.size == 7
 }
 
 test "new details leave a supplier's paperwork alone" {
-  changed = office().after(:put_details(Supplier { id: "ironwood", name: "Oak" })).suppliers[2]
+  changed = after(office(), :put_details(Supplier { id: "ironwood", name: "Oak" })).suppliers[2]
   expect (changed.name, changed.documents.size, changed.waivers.size) == ("Oak", 4, 1)
 }
 
 test "whatever is removed is no longer named anywhere" {
-  expect not json.encode(office().after(:remove_requirement("hazmat"))).contains("hazmat")
+  expect not json.encode(after(office(), :remove_requirement("hazmat"))).contains("hazmat")
   unbooked = Register { ..office(), bookings: [] }
-  expect not json.encode(unbooked.after(:remove_checklist("school"))).contains("school")
+  expect not json.encode(after(unbooked, :remove_checklist("school"))).contains("school")
 }
 
 test "a change that names something deleted is refused" {
   change = Change.put_document("summit", document("food", days(1, 2)))
-  expect office().after(:remove_supplier("summit")).after(change) fails Refusal.inconsistent
-  expect office().after(:remove_requirement("food")).after(change) fails Refusal.inconsistent
+  expect after(after(office(), :remove_supplier("summit")), change) fails Refusal.inconsistent
+  expect after(after(office(), :remove_requirement("food")), change) fails Refusal.inconsistent
 }
 
 // With two of each record, a step often names one that an earlier step put or removed.
@@ -59,9 +60,9 @@ test "a change is refused just when it doesn't fit, and the register always read
   for step in opening + steps {
     (change, fits) = plan(step, book)
     if fits {
-      book = book.after(change)
+      book = after(book, change)
     } else {
-      expect book.after(change) fails Refusal.inconsistent
+      expect after(book, change) fails Refusal.inconsistent
     }
 
     expect reader.parse(json.encode(book)) == book
@@ -112,7 +113,7 @@ fn plan(step: Step, book: Register) -> (Change, Bool) {
 test "any dates, amount and words read back" (span: spans.Span, amount: Amount, words: Text) {
   for dates in [span, days(-719_528, 2_932_896)] {
     filed = Document { id: "new", requirement: "liability", span: dates, amount, reference: words }
-    book = office().after(:put_document("summit", filed))
+    book = after(office(), :put_document("summit", filed))
     expect reader.parse(json.encode(book)) == book
   }
 }
