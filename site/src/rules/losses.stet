@@ -1,4 +1,4 @@
-// What a deletion takes from the register.
+// What a change takes from the register, and whether staff saw that as it is now.
 import ./bookings { Booking }
 import ./changes { Change }
 import ./needs { Checklist, Id, Need, Requirement }
@@ -19,34 +19,24 @@ pub data Loss {
   waivers: List<(Id, Waiver)> = [],
 }
 
-// Whether what the change would replace or delete isn't as it was in `seen`. A form puts a whole
+// Whether the change would take something other than it would have from `seen`. A form puts a whole
 // record, so it would then undo whatever had been done to that one meanwhile, and a deletion would
 // take something that staff weren't asked about.
 pub fn is_stale(change: Change, seen: Register, now: Register) -> Bool {
-  put_back(now, change) != put_back(seen, change) or taken_by(change, now) != taken_by(change, seen)
+  taken_by(change, now) != taken_by(change, seen)
 }
 
-// The change that would put back the record that this one replaces, if it replaces any.
-fn put_back(book: Register, change: Change) -> Change? {
-  match change {
-    :put_requirement(new) =>
-      :put_requirement(try book.requirements.first_where(it => it.id == new.id))
-    :put_checklist(new) => :put_checklist(try book.checklists.first_where(it => it.id == new.id))
-    :put_details(new) => {
-      saved = try book.supplier(new.id)
-      :put_details(Supplier { ..saved, documents: [], waivers: [] })
-    }
-    :put_document(owner, new) =>
-      :put_document(owner, try book.supplier(owner)?.documents.first_where(it => it.id == new.id))
-    :put_waiver(owner, new) =>
-      :put_waiver(owner, try book.supplier(owner)?.waivers.first_where(it => it.id == new.id))
-    :put_booking(new) => :put_booking(try book.bookings.first_where(it => it.id == new.id))
-    else => none
-  }
-}
-
+// What the change deletes, or the record that it replaces.
 pub fn taken_by(change: Change, book: Register) -> Loss {
   match change {
+    :put_requirement(new) => Loss { requirements: book.requirements.filter(it => it.id == new.id) }
+    :put_checklist(new) => Loss { checklists: book.checklists.filter(it => it.id == new.id) }
+    :put_details(new) => Loss {
+      suppliers: book.suppliers.filter(it => it.id == new.id).map(details_of),
+    }
+    :put_document(owner, new) => Loss { documents: documents_with_id(book, owner, new.id) }
+    :put_waiver(owner, new) => Loss { waivers: waivers_with_id(book, owner, new.id) }
+    :put_booking(new) => Loss { bookings: book.bookings.filter(it => it.id == new.id) }
     :remove_requirement(id) => Loss {
       requirements: book.requirements.filter(it => it.id == id),
       needs: needs_of(book).filter(((_, need)) => need.requirement == id),
@@ -58,12 +48,8 @@ pub fn taken_by(change: Change, book: Register) -> Loss {
       listings: listings_of(book).filter(((_, listed)) => listed == id),
     }
     :remove_supplier(id) => Loss { suppliers: book.suppliers.filter(it => it.id == id) }
-    :remove_document(owner, id) => Loss {
-      documents: documents_of(book).filter(((firm, paper)) => firm == owner and paper.id == id),
-    }
-    :remove_waiver(owner, id) => Loss {
-      waivers: waivers_of(book).filter(((firm, paper)) => firm == owner and paper.id == id),
-    }
+    :remove_document(owner, id) => Loss { documents: documents_with_id(book, owner, id) }
+    :remove_waiver(owner, id) => Loss { waivers: waivers_with_id(book, owner, id) }
     :remove_booking(id) => Loss { bookings: book.bookings.filter(it => it.id == id) }
     :replace_all(_) => Loss {
       requirements: book.requirements,
@@ -71,14 +57,31 @@ pub fn taken_by(change: Change, book: Register) -> Loss {
       suppliers: book.suppliers,
       bookings: book.bookings,
     }
-    :put_requirement(_)
-      | :put_checklist(_)
-      | :put_details(_)
-      | :put_document(_, _)
-      | :put_waiver(_, _)
-      | :put_booking(_)
-      | :adopt_sample => Loss {}
+    :adopt_sample => Loss {}
   }
+}
+
+// New details leave a supplier's documents and waivers as they are.
+fn details_of(firm: Supplier) -> Supplier { Supplier { ..firm, documents: [], waivers: [] } }
+
+fn documents_with_id(book: Register, owner: Id, id: Id) -> List<(Id, Document)> {
+  claim every paper: Document {
+    result.has((owner, paper)) == (paper.id == id and has_document(book, owner, paper))
+  }
+
+  book.suppliers
+    .filter(it => it.id == owner)
+    .flat_map(firm => firm.documents.filter(it => it.id == id).map(it => (owner, it)))
+}
+
+fn waivers_with_id(book: Register, owner: Id, id: Id) -> List<(Id, Waiver)> {
+  claim every paper: Waiver {
+    result.has((owner, paper)) == (paper.id == id and has_waiver(book, owner, paper))
+  }
+
+  book.suppliers
+    .filter(it => it.id == owner)
+    .flat_map(firm => firm.waivers.filter(it => it.id == id).map(it => (owner, it)))
 }
 
 fn needs_of(book: Register) -> List<(Id, Need)> {

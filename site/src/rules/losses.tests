@@ -37,6 +37,46 @@ test "a deletion is stale just if it would take something other than it would ha
   }
 }
 
+test "a form is stale just if the record that it replaces has changed, come or gone" (
+  earlier: List<Edit>,
+  meanwhile: List<Edit>,
+) {
+  seen = edited(stocked(), earlier)
+  for count in 0..=min(meanwhile.size, 3) {
+    now = edited(seen, meanwhile[..count])
+    for (form, lines) in all_forms() {
+      (was, is_now) = (facts_from(seen, lines), facts_from(now, lines))
+      expect is_stale(editing(form), seen, now) == (is_now != was)
+    }
+  }
+}
+
+// Each form's change, with how the facts about its record begin.
+fn all_forms() -> List<(Edit, List<Text>)> {
+  var all = List<(Edit, List<Text>)>()
+  for slot in Slot.all {
+    id = slot.name
+    all += [
+      (:rename_requirement(slot), ["requirement {id}"]),
+      (:set_needs(slot, none), ["checklist {id}", "need {id}"]),
+      (:set_details(slot, none, true), ["supplier {id}", "listing {id}"]),
+      (:put_booking(slot, true), ["booking {id}"]),
+    ]
+    for owner in Slot.all {
+      all += [
+        (:put_document(owner, slot, slot, true), ["document {owner.name} {id}"]),
+        (:put_waiver(owner, slot, slot, true), ["waiver {owner.name} {id}"]),
+      ]
+    }
+  }
+
+  all
+}
+
+fn facts_from(book: Register, starts: [Text]) -> List<Text> {
+  facts(book).filter(line => starts.any(it => line.starts_with(it)))
+}
+
 fn all_deletions() -> List<Change> {
   var all: List<Deletion> = [:everything]
   for slot in Slot.all {
