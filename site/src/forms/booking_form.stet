@@ -6,9 +6,8 @@ import ../rules/clearance { Job }
 import ../rules/drafts { BookingDraft }
 import ../rules/bookings { Booking }
 import ../rules/letters
-import ../rules/register { Register }
 import ../rules/suppliers { Supplier }
-import ./form_dialog { FormDialog, submit }
+import ./form_dialog { FormDialog }
 import ./paperwork { DateFields }
 
 // The words are chosen as it opens, since another tab may then delete what they name.
@@ -38,19 +37,13 @@ pub view BookingForm() {
 
 view Fields(form: Form) {
   var draft = form.start
-  var problem: Text? = none
   live is_new = form.start.order == ""
-
-  fn save(seen: Register) {
-    @problem = submit("Saved the booking.", seen, () => :put_booking(@draft.finish()))
-    if @problem is none { @open = none }
-  }
 
   <FormDialog
     title={form.title}
-    problem={@problem}
     is_edited={@draft != form.start}
-    on.save={save(value)}
+    news="Saved the booking."
+    read_form={() => :put_booking(@draft.finish())}
     on.close={@open = none}
   >
     <p class="muted">{form.subject}</p>

@@ -5,18 +5,35 @@ import ../office
 import ../rules/changes { Change }
 import ../rules/drafts { Mistake }
 import ../rules/refusals
-import ../rules/register { Register }
 
-// `on.save` is given the register as it was when the form opened.
+// Save makes the change that `read_form` gives, shows `news` and closes the form, or else says
+// what's wrong. `on.saved` comes after `on.close`.
 pub view FormDialog(
   title: Str,
-  problem: Str?,
   is_edited: Bool,
+  news: Str,
+  read_form: fn() -> Change fails Mistake,
   children: view(),
-  on.save: Register,
   on.close,
+  on.saved,
 ) {
   var seen = office.book
+  var problem: Text? = none
+
+  fn save() {
+    change = read_form() catch mistake {
+      @problem = mistake.message
+      return
+    }
+
+    office.make(change, news, @seen) catch refusal {
+      @problem = refusals.words(refusal, :form)
+      return
+    }
+
+    on.close()
+    on.saved()
+  }
 
   task guard_typing {
     run while is_edited
@@ -25,21 +42,14 @@ pub view FormDialog(
   }
 
   <dialog.AlertDialog aria-label={title} on.close={on.close()}>
-    <form on.submit={on.save(@seen)}>
+    <form on.submit={save()}>
       <h2>{title}</h2>
       children()
-      if problem is some(message) { <p class="alert danger" role="alert">{message}</p> }
+      if @problem is some(message) { <p class="alert danger" role="alert">{message}</p> }
       <footer>
         <button type="button" on.click={on.close()}>"Cancel"</button>
         <button class="primary">"Save"</button>
       </footer>
     </form>
   </dialog.AlertDialog>
-}
-
-// Makes the change that a form describes. Returns what's wrong, or none if it was made.
-pub fn submit(news: Str, seen: Register, read_form: fn() -> Change fails Mistake) -> Text? {
-  change = read_form() catch mistake { return mistake.message }
-  office.make(change, news, seen) catch refusal { return refusals.words(refusal, :form) }
-  none
 }

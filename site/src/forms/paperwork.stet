@@ -5,10 +5,9 @@ import time { Date }
 import ../office
 import ../rules/drafts { DocumentDraft, WaiverDraft }
 import ../rules/needs { Id }
-import ../rules/register { Register }
 import ../rules/spans { Span }
 import ../rules/suppliers { Document, Supplier, Waiver }
-import ./form_dialog { FormDialog, submit }
+import ./form_dialog { FormDialog }
 
 type Form = document(DocumentDraft) | waiver(WaiverDraft)
 
@@ -42,24 +41,14 @@ pub view PaperworkForms() {
 
 view DocumentForm(supplier: Supplier, start: DocumentDraft) {
   var draft = start
-  var problem: Text? = none
   live is_insurance =
     office.book.requirements.any(it => it.id == @draft.requirement and it.kind == :insurance)
 
-  fn save(seen: Register) {
-    @problem = submit(
-      "Saved the document.",
-      seen,
-      () => :put_document(supplier.id, @draft.finish(office.book)),
-    )
-    if @problem is none { @open = none }
-  }
-
   <FormDialog
     title="Document from {supplier.name}"
-    problem={@problem}
     is_edited={@draft != start}
-    on.save={save(value)}
+    news="Saved the document."
+    read_form={() => :put_document(supplier.id, @draft.finish(office.book))}
     on.close={@open = none}
   >
     <RequirementField chosen={edit @draft.requirement}/>
@@ -77,19 +66,12 @@ view DocumentForm(supplier: Supplier, start: DocumentDraft) {
 
 view WaiverForm(supplier: Supplier, start: WaiverDraft) {
   var draft = start
-  var problem: Text? = none
-
-  fn save(seen: Register) {
-    @problem =
-      submit("Saved the waiver.", seen, () => :put_waiver(supplier.id, @draft.finish(office.book)))
-    if @problem is none { @open = none }
-  }
 
   <FormDialog
     title="Waiver for {supplier.name}"
-    problem={@problem}
     is_edited={@draft != start}
-    on.save={save(value)}
+    news="Saved the waiver."
+    read_form={() => :put_waiver(supplier.id, @draft.finish(office.book))}
     on.close={@open = none}
   >
     <p class="muted">"It excuses this one requirement, on these dates only, for any job."</p>

@@ -2,28 +2,17 @@
 import ../office
 import ../rules/drafts { ChecklistDraft }
 import ../rules/needs { Checklist, Kind, Requirement }
-import ../rules/register { Register }
-import ./form_dialog { FormDialog, submit }
+import ./form_dialog { FormDialog }
 
 pub view RequirementForm(start: Requirement, on.close) {
   var draft = start
-  var problem: Text? = none
   live is_new = start.name == ""
-
-  fn save(seen: Register) {
-    @problem = submit(
-      "Saved {@draft.name.trim()}.",
-      seen,
-      () => :put_requirement(drafts.finish_requirement(@draft, office.book)),
-    )
-    if @problem is none { on.close() }
-  }
 
   <FormDialog
     title={if @is_new { "New paperwork" } else { start.name }}
-    problem={@problem}
     is_edited={@draft != start}
-    on.save={save(value)}
+    news="Saved {@draft.name.trim()}."
+    read_form={() => :put_requirement(drafts.finish_requirement(@draft, office.book))}
     on.close={on.close()}
   >
     <label>"Name" <input placeholder="Such as General liability" value={edit @draft.name}/></label>
@@ -43,7 +32,6 @@ pub view RequirementForm(start: Requirement, on.close) {
 pub view ChecklistForm(start: Checklist, on.close) {
   var untouched = ChecklistDraft.of(start, office.book)
   var draft = @untouched
-  var problem: Text? = none
   live title = if start.name != "" {
     start.name
   } else if start.scope == :site {
@@ -52,17 +40,11 @@ pub view ChecklistForm(start: Checklist, on.close) {
     "New kind of work"
   }
 
-  fn save(seen: Register) {
-    @problem =
-      submit("Saved {@draft.name.trim()}.", seen, () => :put_checklist(@draft.finish(office.book)))
-    if @problem is none { on.close() }
-  }
-
   <FormDialog
     title={@title}
-    problem={@problem}
     is_edited={@draft != @untouched}
-    on.save={save(value)}
+    news="Saved {@draft.name.trim()}."
+    read_form={() => :put_checklist(@draft.finish(office.book))}
     on.close={on.close()}
   >
     if start.scope != :every_job { <label>"Name" <input value={edit @draft.name}/></label> }

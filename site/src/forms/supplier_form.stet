@@ -5,32 +5,20 @@ import widgets/combobox { MultiSelect, Option }
 import ../office
 import ../rules/drafts { SupplierDraft }
 import ../rules/needs { Checklist, Id }
-import ../rules/register { Register }
 import ../rules/suppliers { Supplier }
-import ./form_dialog { FormDialog, submit }
+import ./form_dialog { FormDialog }
 
 pub view SupplierForm(start: Supplier, on.close) {
   var draft = SupplierDraft { details: start }
-  var problem: Text? = none
   live is_new = start.name == ""
-
-  fn save(seen: Register) {
-    @problem = submit(
-      "Saved {@draft.details.name.trim()}.",
-      seen,
-      () => :put_details(@draft.finish(office.book)),
-    )
-    if @problem is not none { return }
-    on.close()
-    if @is_new { router.push("/suppliers/{start.id}") }
-  }
 
   <FormDialog
     title={if @is_new { "New supplier" } else { start.name }}
-    problem={@problem}
     is_edited={@draft.differs_from(start)}
-    on.save={save(value)}
+    news="Saved {@draft.details.name.trim()}."
+    read_form={() => :put_details(@draft.finish(office.book))}
     on.close={on.close()}
+    on.saved={if @is_new { router.push("/suppliers/{start.id}") }}
   >
     <label>"Name" <input value={edit @draft.details.name}/></label>
     <div class="pair">
