@@ -6,7 +6,7 @@ import widgets/shortcuts { Command }
 import widgets/toasts
 import widgets/tooltips
 import ./forms/booking_form { BookingForm }
-import ./forms/paperwork { PaperworkForms }
+import ./forms/paper_forms { PaperForms }
 import ./office
 import ./parts/backups { RegisterMenu }
 import ./parts/banner { Banner }
@@ -68,7 +68,7 @@ pub view Frame(children: view()) {
       <Banner/>
       children()
     </main>
-    <PaperworkForms/>
+    <PaperForms/>
     <BookingForm/>
     <dialog.ConfirmDialog/>
     <toasts.ToastList/>

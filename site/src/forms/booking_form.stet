@@ -7,11 +7,11 @@ import ../rules/drafts { BookingDraft }
 import ../rules/bookings { Booking }
 import ../rules/letters
 import ../rules/suppliers { Supplier }
+import ./date_fields { DateFields }
 import ./form_dialog { FormDialog }
-import ./paperwork { DateFields }
 
 // The words are chosen as it opens, since another tab may then delete what they name.
-data Form { title: Text, subject: Text, start: BookingDraft }
+data Form { title: Text, subject: Text, start: BookingDraft, is_new: Bool }
 
 var open: Form? = none
 
@@ -20,6 +20,7 @@ pub fn book(supplier: Supplier, job: Job) {
     title: "Book {supplier.name}",
     subject: letters.job_title(job, office.book),
     start: BookingDraft.of(Booking { id: page.uuid(), order: "", supplier: supplier.id, job }),
+    is_new: true,
   }
 }
 
@@ -28,6 +29,7 @@ pub fn change(supplier: Supplier, booking: Booking) {
     title: "Booking for {supplier.name}",
     subject: letters.job_title(booking.job, office.book),
     start: BookingDraft.of(booking),
+    is_new: false,
   }
 }
 
@@ -37,7 +39,6 @@ pub view BookingForm() {
 
 view Fields(form: Form) {
   var draft = form.start
-  live is_new = form.start.order == ""
 
   <FormDialog
     title={form.title}
@@ -48,7 +49,8 @@ view Fields(form: Form) {
   >
     <p class="muted">{form.subject}</p>
     <label>"Order number" <input value={edit @draft.order}/></label>
-    if not @is_new {
+    // A new booking is for the dates that the job check has just judged.
+    if not form.is_new {
       <DateFields first={edit @draft.first} last={edit @draft.last}/>
     }
   </FormDialog>

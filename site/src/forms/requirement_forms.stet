@@ -6,7 +6,7 @@ import ./form_dialog { FormDialog }
 
 pub view RequirementForm(start: Requirement, on.close) {
   var draft = start
-  live is_new = start.name == ""
+  live is_new = drafts.is_new(start.name)
 
   <FormDialog
     title={if @is_new { "New paperwork" } else { start.name }}
@@ -32,7 +32,7 @@ pub view RequirementForm(start: Requirement, on.close) {
 pub view ChecklistForm(start: Checklist, on.close) {
   var untouched = ChecklistDraft.of(start, office.book)
   var draft = @untouched
-  live title = if start.name != "" {
+  live title = if not drafts.is_new(start.name) {
     start.name
   } else if start.scope == :site {
     "New site"

@@ -10,7 +10,7 @@ import ./form_dialog { FormDialog }
 
 pub view SupplierForm(start: Supplier, on.close) {
   var draft = SupplierDraft { details: start }
-  live is_new = start.name == ""
+  live is_new = drafts.is_new(start.name)
 
   <FormDialog
     title={if @is_new { "New supplier" } else { start.name }}
@@ -34,7 +34,7 @@ pub view SupplierForm(start: Supplier, on.close) {
       label="Work that it does"
       hint="It's only considered for these kinds of work."
       among={office.kinds_of_work}
-      search={edit @draft.work}
+      search={edit @draft.work_text}
       ids={edit @draft.details.checklists}
     />
     <Picker
@@ -42,7 +42,7 @@ pub view SupplierForm(start: Supplier, on.close) {
       label="Usual sites"
       hint="Its messages ask for what these need. It can still be checked for any site."
       among={office.sites}
-      search={edit @draft.site}
+      search={edit @draft.site_text}
       ids={edit @draft.details.checklists}
     />
   </FormDialog>

@@ -2,7 +2,7 @@
 import fields
 import extra/data_table { actions_column, column }
 import ../calendar
-import ../forms/paperwork
+import ../forms/paper_forms
 import ../notice
 import ../office
 import ../rules/money
@@ -47,7 +47,7 @@ pub view DocumentTable(supplier: Supplier) {
         "actions" => {
           name = "{row.name} to {wording.date(row.paper.span.last)}"
           <span class="buttons">
-            <EditButton name={name} on.click={paperwork.edit_document(supplier, row.paper)}/>
+            <EditButton name={name} on.click={paper_forms.edit_document(supplier, row.paper)}/>
             <DeleteButton
               name={name}
               on.click={office.remove(:remove_document(supplier.id, row.paper.id), name)}
@@ -92,7 +92,7 @@ pub view WaiverTable(supplier: Supplier) {
         "actions" => {
           name = "the waiver of {row.name} to {wording.date(row.paper.span.last)}"
           <span class="buttons">
-            <EditButton name={name} on.click={paperwork.edit_waiver(supplier, row.paper)}/>
+            <EditButton name={name} on.click={paper_forms.edit_waiver(supplier, row.paper)}/>
             <DeleteButton
               name={name}
               on.click={office.remove(:remove_waiver(supplier.id, row.paper.id), name)}

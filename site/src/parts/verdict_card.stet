@@ -2,7 +2,7 @@
 import avatar { Avatar }
 import ../calendar
 import ../forms/booking_form
-import ../forms/paperwork
+import ../forms/paper_forms
 import ../office
 import ../rules/clearance { Assessment, Job }
 import ../rules/gaps { Gap }
@@ -71,7 +71,7 @@ view GapNote(supplier: Supplier, gap: Gap) {
       <button
         class="small"
         aria-label="Add document: {@subject}"
-        on.click={paperwork.add_document(supplier, gap.need.requirement)}
+        on.click={paper_forms.add_document(supplier, gap.need.requirement)}
       >
         "Add document"
       </button>
@@ -79,7 +79,7 @@ view GapNote(supplier: Supplier, gap: Gap) {
         <button
           class="small"
           aria-label="Waive: {@subject}"
-          on.click={paperwork.add_waiver(supplier, gap.need.requirement, gap.span)}
+          on.click={paper_forms.add_waiver(supplier, gap.need.requirement, gap.span)}
         >
           "Waive"
         </button>

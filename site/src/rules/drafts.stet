@@ -91,17 +91,17 @@ pub fn BookingDraft.finish(self) -> Booking {
   }
 }
 
-// `work` and `site` are what's been typed into the two pickers, but not picked.
-pub data SupplierDraft { details: Supplier, work: Text = "", site: Text = "" }
+// `work_text` and `site_text` are what's been typed into the two pickers, but not picked.
+pub data SupplierDraft { details: Supplier, work_text: Text = "", site_text: Text = "" }
 
 pub fn SupplierDraft.differs_from(self, start: Supplier) -> Bool {
-  @details != start or not looks.is_blank(@work) or not looks.is_blank(@site)
+  @details != start or not looks.is_blank(@work_text) or not looks.is_blank(@site_text)
 }
 
 pub fn SupplierDraft.finish(self, book: Register) -> Supplier {
   // Nothing that's left in a picker is dropped, and nor is a pick that's still on the register.
-  claim if succeeds { is_listed_for(result, @work, :work, book) }
-  claim if succeeds { is_listed_for(result, @site, :site, book) }
+  claim if succeeds { is_listed_for(result, @work_text, :work, book) }
+  claim if succeeds { is_listed_for(result, @site_text, :site, book) }
   claim if succeeds {
     every id in @details.checklists {
       if book.checklists.any(it => it.id == id) { result.checklists.has(id) }
@@ -115,8 +115,8 @@ pub fn SupplierDraft.finish(self, book: Register) -> Supplier {
 
   // The form no longer shows a kind of work or a site that another tab has deleted.
   var checklists = typed.checklists.filter(id => book.checklists.any(it => it.id == id))
-  pick(edit checklists, @work, book.checklists_for(:work))
-  pick(edit checklists, @site, book.checklists_for(:site))
+  pick(edit checklists, @work_text, book.checklists_for(:work))
+  pick(edit checklists, @site_text, book.checklists_for(:site))
   Supplier { ..typed, name, contact: unicode.trim(typed.contact), email: address, checklists }
 }
 
@@ -167,6 +167,10 @@ fn Line.need(self) -> Need {
   minimum = amount_of(@minimum, "the minimum for {@requirement.name}")
   Need { requirement: @requirement.id, minimum }
 }
+
+// A screen adds a supplier, a requirement or a checklist by opening its form with no name, and no
+// form saves one without. Only a backup can bring in a record with none, which opens as new too.
+pub fn is_new(starting_name: Str) -> Bool { starting_name == "" }
 
 fn unused_name(typed: Str, taken: [Text]) -> Text {
   name = filled(typed, "Give it a name.").words().list().join(" ")

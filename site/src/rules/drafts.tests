@@ -66,15 +66,15 @@ test "a new supplier is filed with just those of its picks that are still on the
 test "text that's left in a picker counts as picked if it names just one of its choices" {
   var book = office()
   untouched = SupplierDraft { details: Supplier { id: "ash", name: "Ash", checklists: ["office"] } }
-  both = SupplierDraft { ..untouched, work: " ROOFING\u{200b}", site: "harbor\u{a0} lab" }
+  both = SupplierDraft { ..untouched, work_text: " ROOFING\u{200b}", site_text: "harbor\u{a0} lab" }
   expect both.finish(book).checklists == ["office", "roofing", "lab"]
   for site in ["head office", " \u{200b}"] {
-    expect SupplierDraft { ..untouched, site }.finish(book) == untouched.details
+    expect SupplierDraft { ..untouched, site_text: site }.finish(book) == untouched.details
   }
 
   book.checklists.push(Checklist { id: "twin", scope: :site, name: "Harbor\u{a0}Lab" })
   for site in ["Harbor Lab", "Head", "Roofing", "Every job"] {
-    expect SupplierDraft { ..untouched, site }.finish(book) fails Mistake {
+    expect SupplierDraft { ..untouched, site_text: site }.finish(book) fails Mistake {
       message: "“{site}” isn't on the list. Pick one from the list, or clear it.",
     }
   }

@@ -20,7 +20,7 @@ view Requirements() at "/requirements" in Frame {
     </hgroup>
   </header>
   <div class="layout">
-    <Paperwork/>
+    <RequirementList/>
     <div class="stack">
       <Checklists scope={:every_job} title="Always"/>
       <Checklists scope={:work} title="Kinds of work" adds="Add kind of work"/>
@@ -29,7 +29,8 @@ view Requirements() at "/requirements" in Frame {
   </div>
 }
 
-view Paperwork() {
+// Staff know a requirement as a sort of paperwork.
+view RequirementList() {
   var editing: Requirement? = none
 
   <div class="card" id="paperwork">

@@ -1,7 +1,7 @@
 // One supplier's file, with its year ahead, its bookings, its documents and its waivers.
 import icons { Icon }
 import ../calendar
-import ../forms/paperwork
+import ../forms/paper_forms
 import ../forms/supplier_form { SupplierForm }
 import ../frame { Frame }
 import ../office
@@ -27,7 +27,7 @@ view SupplierFile(id: Text) at "/suppliers/{id}" in Frame {
     <div class="card stack" id="documents">
       <header class="row">
         <h2>"Documents"</h2>
-        <button class="primary end" on.click={paperwork.add_document(supplier)}>
+        <button class="primary end" on.click={paper_forms.add_document(supplier)}>
           <Icon name={icons.plus}/>"Add document"
         </button>
       </header>
@@ -36,7 +36,7 @@ view SupplierFile(id: Text) at "/suppliers/{id}" in Frame {
     <div class="card stack" id="waivers">
       <header class="row">
         <h2>"Waivers"</h2>
-        <button class="end" on.click={paperwork.add_waiver(supplier)}>
+        <button class="end" on.click={paper_forms.add_waiver(supplier)}>
           <Icon name={icons.plus}/>"Add waiver"
         </button>
       </header>

@@ -1,12 +1,12 @@
-// The forms for documents and waivers. They're drawn by the frame, since the card that opens one
-// may move to another column meanwhile.
+// The forms for a supplier's papers, which are its documents and waivers. They're drawn by the
+// frame, since the card that opens one may move to another column meanwhile.
 import page
-import time { Date }
 import ../office
 import ../rules/drafts { DocumentDraft, WaiverDraft }
 import ../rules/needs { Id }
 import ../rules/spans { Span }
 import ../rules/suppliers { Document, Supplier, Waiver }
+import ./date_fields { DateFields }
 import ./form_dialog { FormDialog }
 
 type Form = document(DocumentDraft) | waiver(WaiverDraft)
@@ -31,7 +31,7 @@ pub fn edit_waiver(supplier: Supplier, waiver: Waiver) {
   @open = (supplier, :waiver(WaiverDraft.of(waiver)))
 }
 
-pub view PaperworkForms() {
+pub view PaperForms() {
   match @open {
     some((supplier, :document(start))) => <DocumentForm supplier={supplier} start={start}/>
     some((supplier, :waiver(start))) => <WaiverForm supplier={supplier} start={start}/>
@@ -95,11 +95,4 @@ view RequirementField(edit chosen: Id) {
       <small>"There are none yet. Add them under Requirements."</small>
     }
   </label>
-}
-
-pub view DateFields(edit first: Date?, edit last: Date?) {
-  <div class="pair">
-    <label>"First day" <input type="date" value={edit @first}/></label>
-    <label>"Last day" <input type="date" value={edit @last}/></label>
-  </div>
 }
