@@ -5,8 +5,8 @@ import ../office
 import ../rules/clearance { Job }
 import ../rules/drafts { BookingDraft }
 import ../rules/bookings { Booking }
-import ../rules/letters
 import ../rules/suppliers { Supplier }
+import ../rules/wording
 import ./date_fields { DateFields }
 import ./form_dialog { FormDialog }
 
@@ -18,7 +18,7 @@ var open: Form? = none
 pub fn book(supplier: Supplier, job: Job) {
   @open = Form {
     title: "Book {supplier.name}",
-    subject: letters.job_title(job, office.book),
+    subject: wording.job_title(job, office.book),
     start: BookingDraft.of(Booking { id: page.uuid(), order: "", supplier: supplier.id, job }),
     is_new: true,
   }
@@ -27,7 +27,7 @@ pub fn book(supplier: Supplier, job: Job) {
 pub fn change(supplier: Supplier, booking: Booking) {
   @open = Form {
     title: "Booking for {supplier.name}",
-    subject: letters.job_title(booking.job, office.book),
+    subject: wording.job_title(booking.job, office.book),
     start: BookingDraft.of(booking),
     is_new: false,
   }

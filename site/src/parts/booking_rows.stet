@@ -4,7 +4,6 @@ import extra/data_table { actions_column, column }
 import ../forms/booking_form
 import ../office
 import ../rules/bookings { Booking, Outlook }
-import ../rules/letters
 import ../rules/suppliers { Supplier }
 import ../rules/wording
 import ./row_buttons { DeleteButton, EditButton }
@@ -56,7 +55,7 @@ pub view BookingTable(supplier: Supplier) {
 
 // An order number may be shared, so it's the firm and the job that tell one booking from another.
 pub view BookingButtons(supplier: Supplier, booking: Booking) {
-  live name = "the booking of {supplier.name} for {letters.job_title(booking.job, office.book)}"
+  live name = "the booking of {supplier.name} for {wording.job_title(booking.job, office.book)}"
 
   <span class="buttons">
     <EditButton name={@name} on.click={booking_form.change(supplier, booking)}/>

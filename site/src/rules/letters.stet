@@ -97,16 +97,8 @@ fn body_of(sections: [Section], supplier: Supplier) -> Text {
   paragraphs.join("\n\n")
 }
 
-pub fn job_title(job: Job, book: Register) -> Text {
-  "{work_at_site(job, book)}, {wording.dates(job.span)}"
-}
-
-pub fn work_at_site(job: Job, book: Register) -> Text {
-  "{book.checklist(job.work).name} at {book.checklist(job.site).name}"
-}
-
 fn job_opening(supplier: Supplier, topic: Topic, book: Register) -> Text {
-  what = "{supplier.name} for {job_title(topic.job, book)}"
+  what = "{supplier.name} for {wording.job_title(topic.job, book)}"
   match topic.order {
     some(order) => "We've booked {what} (order {order}). For that job we need:"
     none => "We're considering {what}. For that job we need:"
@@ -120,7 +112,7 @@ fn job_closing(at: Int, reminder: Reminder, book: Register) -> Text? {
   order = try reminder.jobs[at].topic.order
   rest = reminder.rest_of_order(at)
   if rest.is_empty() { return none }
-  "Order {order} also includes {rest.map(it => job_title(it, book)).join("; ")}."
+  "Order {order} also includes {rest.map(it => wording.job_title(it, book)).join("; ")}."
 }
 
 fn job_items(one: JobGaps, reminder: Reminder, book: Register, today: Day) -> List<Text> {

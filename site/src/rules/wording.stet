@@ -1,7 +1,10 @@
-// The words for dates and gaps. The screens and the messages share them, so the two always agree.
+// The words for dates, jobs and gaps. The screens and the messages share them, so the two always
+// agree.
 import time { Date }
+import ./clearance { Job }
 import ./gaps { Gap }
 import ./money
+import ./register { Register }
 import ./spans { Day, Span }
 
 // The month is named, since 03/04 means different days to different suppliers.
@@ -18,6 +21,14 @@ pub fn dates(span: Span) -> Text {
   is_one_year = span.first_date().year == span.last_date().year
   start = if is_one_year { short_date(span.first) } else { date(span.first) }
   "{start} – {date(span.last)}"
+}
+
+pub fn job_title(job: Job, book: Register) -> Text {
+  "{work_at_site(job, book)}, {dates(job.span)}"
+}
+
+pub fn work_at_site(job: Job, book: Register) -> Text {
+  "{book.checklist(job.work).name} at {book.checklist(job.site).name}"
 }
 
 pub fn day_count(count: Int) -> Text { count.with_noun("day", "days") }

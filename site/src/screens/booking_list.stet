@@ -10,7 +10,6 @@ import ../parts/verdict_card { CoverCard }
 import ../rules/bookings { Booking, Outlook }
 import ../rules/clearance
 import ../rules/coverage { Verdict }
-import ../rules/letters
 import ../rules/wording
 
 const finished_per_page = 30
@@ -86,7 +85,7 @@ view BookingCard(booking: Booking, outlook: Outlook) {
     view details() {
       <div class="booking">
         <p>
-          "{letters.work_at_site(booking.job, office.book)}, "
+          "{wording.work_at_site(booking.job, office.book)}, "
           <span class="dates">{wording.dates(booking.job.span)}</span>
         </p>
         <div class="row">

@@ -65,7 +65,7 @@ view Settings() {
           checked={proposal.ticked_job is not none}
           on.change={proposal.set_ticked(if checked { job } else { none })}
         />
-        "Include the proposed job: {letters.job_title(job, office.book)}"
+        "Include the proposed job: {wording.job_title(job, office.book)}"
       </label>
     }
   </div>
