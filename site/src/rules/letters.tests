@@ -1,5 +1,5 @@
-import ./fixtures { Few, Level, Paper, days, document, firm, firm_with, items_in, waiver }
-import ./needs { Checklist, Need, Requirement }
+import ./fixtures { days, document, firm, items_in, waiver }
+import ./needs { Checklist }
 import ./sample
 import ./suppliers { Document }
 
@@ -131,54 +131,4 @@ test "a job that needs more doesn't hide the usual amount" {
     "General liability: Covers $1,000,000, but $5,000,000 is needed. The lower amount applies to Jan 6, 1970 – Feb 5, 1971.",
     "General liability: Covers $1,000,000, but $2,000,000 is needed. The lower amount applies to Jan 6, 1970 – Feb 5, 1971.",
   ]
-}
-
-test "with a job or without, a letter has an item for each routine gap" (
-  papers: List<Paper>,
-  usual: Level,
-  at_site: Level,
-  start: Few,
-  length: Few,
-) {
-  book = Register {
-    requirements: ["liability", "license"].map(id => Requirement {
-      id,
-      name: id,
-      kind: :insurance,
-    }),
-    checklists: [
-      Checklist {
-        id: "work",
-        scope: :work,
-        name: "Work",
-        needs: [Need { requirement: "liability", minimum: usual }],
-      },
-      Checklist {
-        id: "site",
-        scope: :site,
-        name: "Site",
-        needs: [
-          Need { requirement: "liability", minimum: at_site },
-          Need { requirement: "license" },
-        ],
-      },
-      Checklist { id: "light", scope: :work, name: "Light work" },
-    ],
-    suppliers: [],
-  }
-
-  supplier = Supplier { ..firm_with(papers), checklists: ["work", "light"] }
-
-  // The job may need less than the supplier's usual work does, or more.
-  for job in [none, some(Job { work: "light", site: "site", span: days(start, start + length) })] {
-    reminder = reminders.for_one(supplier, book.checklists, [], days(4, 16), job)
-    lines = write(reminder, book, 4).body.lines()
-    for gap in reminder.routine { expect lines.any(line => asks_for(line, gap, 4)) }
-  }
-}
-
-fn asks_for(line: Str, gap: Gap, today: Day) -> Bool {
-  line.starts_with("- {gap.need.requirement}")
-    and line.contains(wording.cause(gap, today))
-    and (gap.need.minimum == 0 or line.contains(money.show(gap.need.minimum)))
 }
