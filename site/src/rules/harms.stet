@@ -6,7 +6,7 @@ import ./needs { Checklist, is_as_strict }
 import ./reminders
 import ./spans { Day, Span }
 import ./suppliers { Supplier, is_documented, is_excused }
-import ./topics
+import ./topics { Topic }
 
 // A waiver can't pass for paperwork. Whoever is cleared would be cleared with any other waivers.
 pub proof fn waivers_never_clear(one: Supplier, other: Supplier, lists: [Checklist], job: Job) {
@@ -38,11 +38,12 @@ pub proof fn a_longer_job_stays_blocked(
 }
 
 // No card under Cleared names a gap, and just those under Blocked have one that isn't waived.
-pub fn gaps_agree_with_the_verdict(supplier: Supplier, lists: [Checklist], job: Job) -> Bool {
-  claim result
+pub proof fn gaps_agree_with_the_verdict(supplier: Supplier, lists: [Checklist], job: Job) {
+  spec verdict = assess(supplier, lists, job).verdict
+  spec found = gaps.find(supplier, job.needs(lists), job.span)
+  claim (verdict == :cleared) == found.is_empty()
+  claim (verdict == :blocked) == found.any(gap => gap.waiver is none)
 
-  verdict = assess(supplier, lists, job).verdict
-  found = gaps.find(supplier, job.needs(lists), job.span)
   prove every gap in found { not is_documented(supplier, gap.need, gap.span.first) }
 
   prove if found.first() is some(gap) {
@@ -50,9 +51,6 @@ pub fn gaps_agree_with_the_verdict(supplier: Supplier, lists: [Checklist], job: 
   }
 
   prove if verdict == :blocked { found.any(gap => gap.waiver is none) }
-
-  (verdict == :cleared) == found.is_empty()
-    and (verdict == :blocked) == found.any(gap => gap.waiver is none)
 }
 
 // A firm that was asked for nothing isn't then turned away from its usual work in the days ahead.
@@ -106,15 +104,8 @@ pub proof fn no_booked_gap_is_left_out(
     }
   }
 
-  whole = booking.job.span
-  if whole.last < ahead.first { return }
-  first = if booking.job == ticked { whole.first } else { max(whole.first, ahead.first) }
-  topic = topics.Topic {
-    job: booking.job,
-    order: booking.order,
-    days: Span { first, last: whole.last },
-  }
-
+  if booking.job.span.last < ahead.first { return }
+  topic = topic_for(booking, ahead.first, ticked)
   jobs = reminders.for_one(firm, lists, made, ahead, ticked).jobs
 
   // The booking is a topic, so it has a list unless all of its days are documented.
@@ -182,14 +173,15 @@ pub proof fn no_order_is_cut_short(
       or reminder.rest_of_order(last).has(booking.job)
   }
 
-  whole = booking.job.span
-  first = if booking.job == ticked { whole.first } else { max(whole.first, ahead.first) }
-  topic = topics.Topic {
-    job: booking.job,
-    order: booking.order,
-    days: Span { first, last: whole.last },
-  }
-
   // The booking is a topic, so it either has a list or is among those with no gap.
-  prove topics.is_topic(topic, firm, made, ahead.first, ticked)
+  prove topics.is_topic(topic_for(booking, ahead.first, ticked), firm, made, ahead.first, ticked)
+}
+
+// The topic of a booking that isn't over, for the steps above to point to.
+spec fn topic_for(booking: Booking, today: Day, ticked: Job?) -> Topic {
+  require today <= booking.job.span.last
+
+  whole = booking.job.span
+  first = if booking.job == ticked { whole.first } else { max(whole.first, today) }
+  Topic { job: booking.job, order: booking.order, days: Span { first, last: whole.last } }
 }
