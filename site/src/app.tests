@@ -1,11 +1,39 @@
-import test_tabs { css, open_tab, role }
-import ./page_helpers { board, enter_dates }
+import test_tabs { css, open_tab, role, wait }
+import ./message_helpers { items_for, tick }
+import ./page_helpers { board, enter_dates, gaps_of, keep_sample, replace_from_menu }
+import ./two_firms { groups }
 
 with test_tabs
 
 const screens: List<Text> = [
   "/", "/bookings", "/overview", "/suppliers", "/suppliers/saffron", "/requirements", "/messages",
 ]
+
+// The job crosses a new year after 285 days, and today is a leap day after 365.
+test "README's example runs as shown on any day, at a first visit or with the sample loaded again" {
+  set_time_limit(120s)
+  is_first_visit = each(true, false)
+  if not is_first_visit { keep_sample() }
+  wait(24h * each(0, 285, 365))
+  tab = open_tab("/")
+  if not is_first_visit { replace_from_menu(tab, "Load the sample") }
+  expect (tab.value("Kind of work"), tab.value("Site")) == ("roofing", "lab")
+  expect board(tab)
+    == ["Northgate Exteriors, Summit Roofing", "Ironwood Contractors", "Copper & Slate"]
+
+  cause = "Covers $2,000,000, but $5,000,000 is needed."
+  gap = gaps_of(tab, "Copper & Slate")
+  expect gap[0] == "General liability" and gap[1].ends_with("12 days") and gap[2] == cause
+
+  tab.click("Book Summit Roofing")
+  tab.type("Order number", "PO-9")
+  tab.click("Save")
+  expect tab.is_visible("Booked: PO-9") and groups(tab).has("Covered: PO-1057, PO-9")
+
+  tick(tab)
+  expect items_for(tab, "Copper & Slate")[0].starts_with("General liability: {cause}")
+  expect tab.is_visible("Start your own")
+}
 
 test "an office goes from an empty register to a cleared supplier" {
   tab = open_tab("/messages")
